@@ -1,0 +1,23 @@
+# Notes
+
+## Open questions about the spec
+- **Is a notch in a sheet's rim a hole?** Here it is. The spec has a notch open into "four holes for
+  you and eight for your rival". With two sheets of eight layers, which keeps the duel even, that
+  happens when the notch is on one sheet's crease and on the other's rim.
+- **How do size and number make a score?** The spec gives no formula. Here each hole earns points by
+  its size, and they're added up. README.md has the table.
+- **Does a piece ever fall off?** The spec says that a notch may make one fall, and also that nobody
+  may break a snowflake. Here such a snip is refused, so nothing ever falls.
+
+## Rules that must always hold
+1. Each unfolded sheet is exactly the wedge, reflected along that sheet's own folds.
+2. Holes that meet across a crease count as one, and every hole counts once, at its full size.
+3. Neither snowflake is ever broken apart, by me or by the computer.
+4. I can make any other snip. It takes just the cell that I named, and a refused one costs nothing.
+5. We take turns, and the computer always has an answer while the game is on.
+6. We start level, both snowflakes are scored alike, and the higher score wins.
+
+## Other rules
+- Squares are joined only along their sides. Paper that touches at a corner doesn't hold, and holes
+  that touch at a corner are two holes.
+- A cell on the slope is folded in half, so it opens into four squares. Any other opens into eight.
