@@ -1,0 +1,62 @@
+// How each sheet is folded, and what it looks like when it's opened.
+import ./wedge { Cell, Line, Wedge, side }
+
+pub const width = 2 * side
+pub const area = width * width
+
+pub type Coordinate = Int where 0 <= it < width
+
+// A square of an unfolded sheet. They're numbered row by row.
+pub type Square = Int where 0 <= it < area
+
+pub fn square_at(x: Coordinate, y: Coordinate) -> Square { y * width + x }
+
+// Each sheet is folded in half, in half again and then along the diagonal, so the slope is a crease
+// of both. They differ in which straight edge of the wedge is a crease. The other is the open rim.
+// `offset` is how far right and down the wedge lies on the unfolded sheet.
+pub table Fold  | offset: Int {
+  left_crease   | side
+  bottom_crease | 0
+}
+
+pub data Sheet { cut: [Bool; area] }
+
+pub fn Sheet.is_cut(self, x: Coordinate, y: Coordinate) -> Bool { @cut[square_at(x, y)] }
+
+// Counts the squares between this one and the crease down the middle of the sheet.
+fn from_middle(at: Coordinate) -> Line {
+  if at < side { side - 1 - at } else { at - side }
+}
+
+// Returns the cell that this square lies under while the sheet is folded.
+fn cell_over(fold: Fold, x: Coordinate, y: Coordinate) -> Cell {
+  near = min(from_middle(x), from_middle(y))
+  far = max(from_middle(x), from_middle(y))
+  match fold {
+    :left_crease => Cell { row: far, column: near }
+    :bottom_crease => Cell { row: side - 1 - near, column: side - 1 - far }
+  }
+}
+
+pub fn unfold(wedge: Wedge, fold: Fold) -> Sheet {
+  // One eighth of the sheet is the wedge itself.
+  claim every cell: Cell {
+    result.is_cut(fold.offset + cell.column, fold.offset + cell.row) == wedge.snipped.has(cell)
+  }
+
+  // Each crease is a mirror, which settles the other seven eighths.
+  claim every x in 0..width {
+    every y in 0..width {
+      result.is_cut(x, y) == result.is_cut(width - 1 - x, y)
+        and result.is_cut(x, y) == result.is_cut(x, width - 1 - y)
+        and result.is_cut(x, y) == result.is_cut(y, x)
+    }
+  }
+
+  var cut = [false; area]
+  for square in 0..area {
+    cut[square] = wedge.is_snipped(cell_over(fold, square % width, square / width))
+  }
+
+  Sheet { cut }
+}
