@@ -1,0 +1,121 @@
+// Finds what's joined to what on an unfolded sheet: its pieces of paper, and its holes.
+import ./sheet { Sheet, Square, area, width }
+
+part proofs/regions
+
+// Two squares share a side, and are both paper or both cut out.
+pub spec fn are_joined(sheet: Sheet, a: Square, b: Square) -> Bool {
+  sheet.cut[a] == sheet.cut[b]
+    and (a % width - b % width).abs() + (a / width - b / width).abs() == 1
+}
+
+pub spec fn is_within(sheet: Sheet, from: Square, to: Square, steps: Int) -> Bool {
+  decreases steps
+
+  from == to
+    or (steps > 0 and any last in 0..area {
+      are_joined(sheet, last, to) and is_within(sheet, from, last, steps - 1)
+    })
+}
+
+pub spec data Steps { count: Int }
+
+// There's a walk from one square to the other, through squares that are joined.
+pub spec fn are_connected(sheet: Sheet, from: Square, to: Square) -> Bool {
+  any steps: Steps { is_within(sheet, from, to, steps.count) }
+}
+
+pub spec fn all_paper_is_connected(sheet: Sheet) -> Bool {
+  (any square in 0..area { not sheet.cut[square] }) and every a in 0..area {
+    every b in 0..area {
+      if not sheet.cut[a] and not sheet.cut[b] { are_connected(sheet, a, b) }
+    }
+  }
+}
+
+type Labels = [Square; area]
+
+spec fn are_sound(sheet: Sheet, labels: Labels) -> Bool {
+  every square in 0..area {
+    labels[square] <= square and are_connected(sheet, labels[square], square)
+  }
+}
+
+// Gives both squares the lower of their labels if they're joined, and says whether that changed
+// one.
+fn share_label(sheet: Sheet, edit labels: Labels, a: Square, b: Square) -> Bool {
+  proved require (b == a + 1 and b % width != 0) or b == a + width
+  proved require are_sound(sheet, labels)
+  claim are_sound(sheet, labels)
+  claim if not result {
+    labels == old labels and if are_joined(sheet, a, b) { labels[a] == labels[b] }
+  }
+
+  if sheet.cut[a] != sheet.cut[b] or labels[a] == labels[b] { return false }
+  proof extend_walk(sheet, labels[a], a, b)
+  proof extend_walk(sheet, labels[b], b, a)
+  lower = min(labels[a], labels[b])
+  labels[a] = lower
+  labels[b] = lower
+  true
+}
+
+spec fn is_settled_at(sheet: Sheet, labels: Labels, a: Square) -> Bool {
+  every b in a..area {
+    if are_joined(sheet, a, b) { labels[a] == labels[b] }
+  }
+}
+
+// Labels each square with the first square of its region, which is a piece of paper or a hole.
+fn label_regions(sheet: Sheet) -> Labels {
+  claim are_sound(sheet, result)
+  claim every a in 0..area {
+    every b in 0..area { (result[a] == result[b]) == are_connected(sheet, a, b) }
+  }
+
+  var labels: Labels = [0; area]
+  for square in 0..area {
+    invariant every done in 0..square { labels[done] == done }
+
+    labels[square] = square
+  }
+
+  prove are_sound(sheet, labels) by {
+    prove every s in 0..area { are_connected(sheet, s, s) } by { empty_walk(sheet, s) }
+  }
+
+  loop {
+    invariant are_sound(sheet, labels)
+
+    var has_changed = false
+    for square in 0..area {
+      invariant are_sound(sheet, labels)
+      invariant has_changed or every done in 0..square { is_settled_at(sheet, labels, done) }
+
+      right = square + 1
+      below = square + width
+      if right % width != 0 and share_label(sheet, edit labels, square, right) {
+        has_changed = true
+      }
+
+      if below < area and share_label(sheet, edit labels, square, below) { has_changed = true }
+    }
+
+    if not has_changed {
+      proof settled_labels_are_exact(sheet, labels)
+      return labels
+    }
+  }
+}
+
+pub fn is_one_piece(sheet: Sheet) -> Bool {
+  claim result == all_paper_is_connected(sheet)
+
+  labels = label_regions(sheet)
+  first = sheet.cut.find(false) else return false
+  for square in 0..area {
+    if not sheet.cut[square] and labels[square] != labels[first] { return false }
+  }
+
+  true
+}

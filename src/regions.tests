@@ -1,0 +1,22 @@
+import ./helpers { snipped }
+import ./sheet { Fold, unfold }
+
+fn holds(names: Str, fold: Fold) -> Bool { is_one_piece(unfold(snipped(names), fold)) }
+
+test "a sheet with a few holes is in one piece" {
+  expect holds(each("", "a1", "a3 c5 h8", "b4 b5 b6 c6 d6"), each(Fold.all))
+}
+
+test "paper that touches only at a corner falls off" {
+  expect not holds(each("a2", "a7 b8", "b5 c4 d5 c6", "c4 d5 a8 e6"), each(Fold.all))
+}
+
+test "a sheet falls apart when one of its own creases is cut away" {
+  left_edge = "a1 a2 a3 a4 a5 a6 a7 a8"
+  bottom_edge = "a8 b8 c8 d8 e8 f8 g8 h8"
+  expect not holds(left_edge, :left_crease) and holds(left_edge, :bottom_crease)
+  expect holds(bottom_edge, :left_crease) and not holds(bottom_edge, :bottom_crease)
+  expect not holds("a1 b2 c3 d4 e5 f6 g7 h8", each(Fold.all))
+}
+
+test "no paper at all isn't a piece" { expect not is_one_piece(Sheet { cut: [true; area] }) }
