@@ -119,3 +119,67 @@ pub fn is_one_piece(sheet: Sheet) -> Bool {
 
   true
 }
+
+// `first` is the hole's first square, which tells it from any other of the same size.
+pub data Hole { first: Square, size: HoleSize }
+
+pub type HoleSize = Int where 1 <= it <= area
+
+// Finds the holes of the whole unfolded sheet, so those that meet across a crease are one.
+pub fn find_holes(sheet: Sheet) -> List<Hole> {
+  // Every square that's cut out is in a hole.
+  claim every square in 0..area {
+    if sheet.cut[square] {
+      any hole in result { are_connected(sheet, hole.first, square) }
+    }
+  }
+
+  // No hole is listed twice, or in parts.
+  claim every j in 0..result.size {
+    every i in 0..j { not are_connected(sheet, result[i].first, result[j].first) }
+  }
+
+  // Each is cut out, and has the size of all that it's connected to.
+  claim every hole in result {
+    sheet.cut[hole.first]
+      and hole.size == range_list(0, area).count(square => are_connected(sheet, hole.first, square))
+  }
+
+  labels = label_regions(sheet)
+  var holes = List<Hole>()
+  for first in 0..area {
+    invariant every hole in holes { hole.first < first and labels[hole.first] == hole.first }
+    invariant every j in 0..holes.size {
+      every i in 0..j { holes[i].first < holes[j].first }
+    }
+
+    invariant every done in 0..first {
+      if sheet.cut[done] and labels[done] == done {
+        any hole in holes { hole.first == done }
+      }
+    }
+
+    invariant every hole in holes {
+      sheet.cut[hole.first]
+        and hole.size
+          == range_list(0, area).count(square => are_connected(sheet, hole.first, square))
+    }
+
+    if sheet.cut[first] and labels[first] == first {
+      proof count_region(sheet, labels, first, area)
+      holes.push(Hole { first, size: labels.count(label => label == first) })
+    }
+  }
+
+  prove every square in 0..area { sheet.cut[labels[square]] == sheet.cut[square] } by {
+    prove every steps: Steps {
+      if is_within(sheet, labels[square], square, steps.count) {
+        sheet.cut[labels[square]] == sheet.cut[square]
+      }
+    } by {
+      walk_keeps_kind(sheet, labels[square], square, steps.count)
+    }
+  }
+
+  holes
+}

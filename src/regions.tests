@@ -20,3 +20,24 @@ test "a sheet falls apart when one of its own creases is cut away" {
 }
 
 test "no paper at all isn't a piece" { expect not is_one_piece(Sheet { cut: [true; area] }) }
+
+fn hole_sizes(names: Str, fold: Fold) -> List<Int> {
+  find_holes(unfold(snipped(names), fold)).map(hole => Int(hole.size))
+}
+
+test "a notch opens into four holes on one sheet and eight on the other" {
+  expect hole_sizes("a4", :left_crease) == List.filled(4, 2)
+  expect hole_sizes("a4", :bottom_crease) == List.filled(8, 1)
+}
+
+test "holes that meet across a crease count as one" {
+  expect hole_sizes("a1 a2", :left_crease) == [12]
+  expect hole_sizes("a1 a2", :bottom_crease) == List.filled(4, 3)
+  expect hole_sizes("d4 d5", each(Fold.all)) == List.filled(4, 3)
+}
+
+test "holes that touch at a corner are two" {
+  expect hole_sizes("b5 c6", each(Fold.all)) == List.filled(16, 1)
+}
+
+expect hole_sizes("", :left_crease).is_empty()

@@ -113,3 +113,32 @@ proof fn settled_labels_are_exact(sheet: Sheet, labels: Labels) {
     }
   }
 }
+
+proof fn walk_keeps_kind(sheet: Sheet, from: Square, to: Square, steps: Int) {
+  require is_within(sheet, from, to, steps)
+  claim sheet.cut[from] == sheet.cut[to]
+  decreases steps
+
+  if from != to {
+    prove every last in 0..area {
+      if are_joined(sheet, last, to) and is_within(sheet, from, last, steps - 1) {
+        sheet.cut[from] == sheet.cut[to]
+      }
+    } by {
+      walk_keeps_kind(sheet, from, last, steps - 1)
+    }
+  }
+}
+
+proof fn count_region(sheet: Sheet, labels: Labels, first: Square, end: Int) {
+  require 0 <= end <= area
+  require every square in 0..area {
+    (labels[square] == first) == are_connected(sheet, first, square)
+  }
+
+  claim labels[..end].count(label => label == first)
+    == range_list(0, end).count(square => are_connected(sheet, first, square))
+  decreases end
+
+  if end > 0 { count_region(sheet, labels, first, end - 1) }
+}
