@@ -1,3 +1,4 @@
+import ./game { Game }
 import ./wedge { Cell, Wedge }
 
 pub fn cell(name: Str) -> Cell {
@@ -6,3 +7,10 @@ pub fn cell(name: Str) -> Cell {
 
 // Returns the wedge that has these snips, as in "a3 b4".
 pub fn snipped(names: Str) -> Wedge { Wedge { snipped: names.words().map(name => cell(name)) } }
+
+// Returns the game after these snips, from a blank wedge with the human first.
+pub fn game_after(names: Str) -> Game {
+  var game = Game.start(Wedge {}, :human) else panic("a blank wedge is whole and level")
+  for name in names.words() { game.snip(cell(name)) }
+  game
+}

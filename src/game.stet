@@ -1,0 +1,121 @@
+// The duel: whose turn it is, which snips are allowed, and who wins.
+import random
+import ./regions { all_paper_is_connected, is_one_piece }
+import ./score { score }
+import ./sheet { Fold, unfold }
+import ./wedge { Cell, Wedge, all_cells }
+
+pub const snips_each = 7
+pub const opening_snips = 3
+
+pub type Turns = Int where 0 <= it <= 2 * snips_each
+
+pub table Player | fold: Fold {
+  human          | :left_crease
+  computer       | :bottom_crease
+}
+
+pub fn Player.rival(self) -> Player {
+  if self is :human { :computer } else { :human }
+}
+
+pub fn Player.score(self, wedge: Wedge) -> Int { score(unfold(wedge, @fold)) }
+
+pub spec fn both_are_whole(wedge: Wedge) -> Bool {
+  all_paper_is_connected(unfold(wedge, :left_crease))
+    and all_paper_is_connected(unfold(wedge, :bottom_crease))
+}
+
+pub spec fn can_snip(wedge: Wedge, cell: Cell) -> Bool {
+  not wedge.snipped.has(cell) and both_are_whole(wedge.without(cell))
+}
+
+pub type Refusal = already_gone | breaks(Player) | breaks_both | game_over
+
+fn refusal(wedge: Wedge, cell: Cell) -> Refusal? {
+  claim (result is none) == can_snip(wedge, cell)
+
+  if wedge.is_snipped(cell) { return :already_gone }
+  after = wedge.without(cell)
+  human_holds = is_one_piece(unfold(after, Player.human.fold))
+  computer_holds = is_one_piece(unfold(after, Player.computer.fold))
+  match (human_holds, computer_holds) {
+    (true, true) => none
+    (false, true) => :breaks(:human)
+    (true, false) => :breaks(:computer)
+    (false, false) => :breaks_both
+  }
+}
+
+pub type Game {
+  pub readonly wedge: Wedge,
+  pub readonly to_move: Player,
+  pub readonly turns_left: Turns,
+}
+  // Neither snowflake is ever broken apart.
+  claim both_are_whole(@wedge)
+
+// Starts from this wedge, unless it's broken or gives somebody a lead.
+pub fn Game.start(take wedge: Wedge, first: Player) -> Game? {
+  claim if result is some(game) {
+    Player.human.score(game.wedge) == Player.computer.score(game.wedge)
+      and game.to_move == first
+      and game.turns_left == 2 * snips_each
+  }
+
+  if not is_one_piece(unfold(wedge, :left_crease)) { return none }
+  if not is_one_piece(unfold(wedge, :bottom_crease)) { return none }
+  if Player.human.score(wedge) != Player.computer.score(wedge) { return none }
+  Game { wedge, to_move: first, turns_left: 2 * snips_each }
+}
+
+// Starts with a few random snips. They vary the games, and on a blank wedge the second player could
+// just mirror the first.
+pub fn Game.deal(edit rng: random.Rng, first: Player) -> Game {
+  claim Player.human.score(result.wedge) == Player.computer.score(result.wedge)
+  claim result.to_move == first and result.turns_left == 2 * snips_each
+
+  loop {
+    wedge = Wedge { snipped: rng.sample(all_cells(), opening_snips) }
+    if Game.start(wedge, first) is some(game) { return game }
+  }
+}
+
+// Lists the cells that the player to move may snip.
+pub fn Game.choices(self) -> List<Cell> {
+  claim every cell: Cell {
+    result.has(cell) == (@turns_left > 0 and can_snip(@wedge, cell))
+  }
+
+  if @turns_left == 0 { return [] }
+  all_cells().filter(cell => refusal(@wedge, cell) is none)
+}
+
+pub fn Game.is_over(self) -> Bool { @choices().is_empty() }
+
+// Makes the snip for the player to move.
+pub fn Game.snip(edit self, cell: Cell) {
+  claim succeeds == (old @turns_left > 0 and can_snip(old @wedge, cell))
+  claim if fails { self == old self }
+  claim if succeeds {
+    @wedge.snipped == old @wedge.snipped + [cell]
+      and @to_move != old @to_move
+      and @turns_left == old @turns_left - 1
+  }
+
+  if @turns_left == 0 { fail Refusal.game_over }
+  if refusal(@wedge, cell) is some(reason) { fail reason }
+  @wedge = @wedge.without(cell)
+  @to_move = @to_move.rival()
+  @turns_left -= 1
+}
+
+// Returns the player with the higher score, or none if they're level.
+pub fn Game.leader(self) -> Player? {
+  claim every player: Player {
+    (result == player) == (player.score(@wedge) > player.rival().score(@wedge))
+  }
+
+  lead = Player.human.score(@wedge) - Player.computer.score(@wedge)
+  if lead > 0 { :human } else if lead < 0 { :computer } else { none }
+}

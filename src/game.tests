@@ -1,0 +1,39 @@
+import ./helpers { cell, game_after, snipped }
+
+test "a snip is refused with its reason" {
+  expect game_after("c5 c5") fails :already_gone
+  expect game_after("a2") fails :breaks_both
+  expect game_after("a1 a2 a3 a4 a5 a6 a7 a8") fails :breaks(:human)
+  expect game_after("a8 b8 c8 d8 e8 f8 h8 g8") fails :breaks(:computer)
+}
+
+test "the game ends after seven snips each" {
+  var game = game_after("a1 a2 b2 a3 b3 c3 a4 b4 c4 d4 a5 b5 c5")
+  expect not game.is_over() and game.to_move == :computer
+  game.snip(cell("d5"))
+  expect game.is_over()
+  expect game.snip(cell("e5")) fails :game_over
+}
+
+test "the game ends early if every cell that's left holds a sheet together" {
+  kept = snipped("a8 a7 b7 b6 c6 c5 d5 d4").snipped
+  wedge = Wedge { snipped: all_cells().filter(cell => not kept.has(cell)) }
+  expect Game { wedge, to_move: :human, turns_left: 2 }.is_over()
+}
+
+test "a game can't start broken or with a lead" {
+  expect Game.start(snipped(each("a2", "a4")), :human) is none
+}
+
+test "the higher score leads" {
+  expect game_after("c5").leader() is none
+  expect game_after("c8").leader() == :human
+  expect game_after("a5").leader() == :computer
+}
+
+test "a dealt game can be played to its last turn" (seed: u32, first: Player) {
+  var rng = random.new(seed), game = Game.deal(edit rng, first)
+  expect game.wedge.snipped.size == 3
+  while rng.choice(game.choices()) is some(cell) { game.snip(cell) }
+  expect game.turns_left == 0 and game.to_move == first and Set.of(game.wedge.snipped).size == 17
+}
