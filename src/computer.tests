@@ -1,0 +1,49 @@
+import ./helpers { cell, game_after }
+
+// Plays out every line on the real game, and returns the lead of the player to move.
+fn plain_forecast(game: Game, depth: Int) -> Int {
+  lead = game.to_move.score(game.wedge) - game.to_move.rival().score(game.wedge)
+  if depth == 0 { return lead }
+  var leads = List<Int>()
+  for cell in game.choices() {
+    var next = copy game
+    next.snip(cell)
+    leads.push(-plain_forecast(next, depth - 1))
+  }
+
+  leads.max() else lead
+}
+
+test "the computer's snip is the best that a plain search finds" {
+  (level, turns_left) = each((Level.easy, 9), (Level.normal, 9), (Level.normal, 1), (Level.hard, 3))
+  var rng = random.new(each(0..3)), game = Game.deal(edit rng, each(Player.all))
+  while game.turns_left > turns_left { game.snip(rng.choice(game.choices()) else panic("stuck")) }
+
+  depth = min(level.depth, turns_left)
+  best = plain_forecast(game, depth)
+  game.snip(choose(game, level, edit rng) else panic("the game isn't over"))
+  expect -plain_forecast(game, depth - 1) == best
+}
+
+test "the computer has no snip once the game is over" {
+  var rng = random.new(0)
+  expect choose(game_after("a1 a2 b2 a3 b3 c3 a4 b4 c4 d4 a5 b5 c5 d5"), :hard, edit rng) is none
+}
+
+test "each level beats the one below it more often than it loses" {
+  (weaker, stronger, games) = each((Level.easy, Level.normal, 60), (Level.normal, Level.hard, 20))
+  var wins = 0, losses = 0
+  for seed in 0..games {
+    var rng = random.new(seed)
+    var game = Game.deal(edit rng, if seed % 2 == 0 { :human } else { :computer })
+    while choose(game, if game.to_move is :computer { stronger } else { weaker }, edit rng)
+        is some(cell) {
+      game.snip(cell)
+    }
+
+    if game.leader() == :computer { wins += 1 }
+    if game.leader() == :human { losses += 1 }
+  }
+
+  expect wins > losses
+}
