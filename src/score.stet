@@ -3,11 +3,11 @@
 import ./regions { HoleSize, find_holes }
 import ./sheet { Sheet }
 
-pub table Kind | points: Int | sizes: Str {
-  pinhole      | 2           | "1-2"
-  petal        | 5           | "3-5"
-  window       | 13          | "6-9"
-  gash         | 3           | "10+"
+pub table Kind | points: Int | sizes: Str | plural: Str {
+  pinhole      | 2           | "1-2"      | "pinholes"
+  petal        | 5           | "3-5"      | "petals"
+  window       | 13          | "6-9"      | "windows"
+  gash         | 3           | "10+"      | "gashes"
 }
 
 pub table kind_of(size: HoleSize) -> Kind {

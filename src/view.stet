@@ -1,5 +1,9 @@
 // Draws the game as lines of text.
-import ./sheet { Sheet, width }
+import ./game { Game, Player, Refusal }
+import ./regions { Hole, find_holes }
+import ./score { Kind, kind_of }
+import ./sheet { Sheet, unfold, width }
+import ./wedge { Cell, Wedge, column_letter, side }
 
 // A character is about twice as tall as it's wide, so each square takes two.
 pub fn large_picture(sheet: Sheet) -> List<Text> {
@@ -14,4 +18,145 @@ pub fn large_picture(sheet: Sheet) -> List<Text> {
   }
 
   lines
+}
+
+table half_blocks(is_top_cut: Bool, is_bottom_cut: Bool) -> Str {
+  false | false => "█"
+  false | true  => "▀"
+  true  | false => "▄"
+  true  | true  => " "
+}
+
+// Each character shows two squares, one above the other.
+fn small_picture(sheet: Sheet) -> List<Text> {
+  var lines = List<Text>()
+  for y in 0..width by 2 {
+    var line = ""
+    for x in 0..width {
+      line.add(half_blocks(sheet.is_cut(x, y), sheet.is_cut(x, y + 1)))
+    }
+
+    lines.push(line)
+  }
+
+  lines
+}
+
+fn wedge_picture(game: Game) -> List<Text> {
+  choices = game.choices()
+  var lines = List<Text>(), letters = "  "
+  for row in 0..side {
+    var line = "{row + 1} "
+    for column in 0..=row {
+      cell = Cell { row, column }
+      line.add(
+        if game.wedge.is_snipped(cell) { " ." } else if choices.has(cell) { " #" } else { " +" }
+      )
+    }
+
+    lines.push(line)
+    letters.add(" {column_letter(row)}")
+  }
+
+  lines + [letters]
+}
+
+fn count_kind(holes: [Hole], kind: Kind) -> Int { holes.count(hole => kind_of(hole.size) == kind) }
+
+fn counted(count: Int, kind: Kind) -> Text { count.with_noun(kind.name, kind.plural) }
+
+// Shows how a sheet's score adds up, with a line for each kind of hole that it has.
+fn tally(sheet: Sheet) -> List<Text> {
+  holes = find_holes(sheet)
+  var lines = List<Text>()
+  for kind in Kind.all {
+    count = count_kind(holes, kind)
+    if count > 0 {
+      lines.push("{counted(count, kind)} x {kind.points} = {count * kind.points}")
+    }
+  }
+
+  lines
+}
+
+table owner(player: Player) -> Str {
+  :human    => "Yours"
+  :computer => "Computer's"
+}
+
+fn snowflake(wedge: Wedge, player: Player, picture: fn(Sheet) -> List<Text>) -> List<Text> {
+  sheet = unfold(wedge, player.fold)
+  heading: List<Text> = ["{owner(player)}: {player.score(wedge)}"]
+  heading + picture(sheet) + tally(sheet)
+}
+
+// Puts `right` beside `left`, starting at this column.
+fn beside(left: [Text], right: [Text], column: Int) -> List<Text> {
+  List.filled_by(max(left.size, right.size), i => {
+    line = (left.get(i) else "").pad_end(column) + (right.get(i) else "")
+    copy line.trim_end()
+  })
+}
+
+// Shows the wedge beside both snowflakes as they would open now.
+pub fn board(game: Game) -> Text {
+  heading: List<Text> = ["The wedge"]
+  snowflakes = beside(
+    snowflake(game.wedge, :human, small_picture),
+    snowflake(game.wedge, :computer, small_picture),
+    26,
+  )
+  beside(heading + wedge_picture(game), snowflakes, 26).join("\n")
+}
+
+// Shows both snowflakes at full size, and says who won.
+pub fn ending(game: Game) -> Text {
+  snowflakes = beside(
+    snowflake(game.wedge, :human, large_picture),
+    snowflake(game.wedge, :computer, large_picture),
+    40,
+  )
+  yours = Player.human.score(game.wedge)
+  theirs = Player.computer.score(game.wedge)
+  verdict = match game.leader() {
+    some(:human) => "You win, {yours} to {theirs}!"
+    some(:computer) => "The computer wins, {theirs} to {yours}."
+    none => "It's a draw, at {yours} each."
+  }
+
+  "The scissors are down, and the sheets unfold.\n\n{snowflakes.join("\n")}\n\n{verdict}"
+}
+
+fn listed(holes: [Hole]) -> Text {
+  kinds = Kind.all.filter(kind => count_kind(holes, kind) > 0)
+  kinds.map(kind => counted(count_kind(holes, kind), kind)).join(" and ")
+}
+
+fn effect_on(player: Player, before: Wedge, after: Wedge) -> Text {
+  had = find_holes(unfold(before, player.fold))
+  has = find_holes(unfold(after, player.fold))
+  lost = had.filter(hole => not has.has(hole))
+  made = has.filter(hole => not had.has(hole))
+
+  // The holes that one snip makes are mirror images, so they're all the same size.
+  size = made.first()?.size else panic("a snip opens or widens a hole")
+  origin = if lost.is_empty() { "" } else { ", from {listed(lost)}" }
+  gain = player.score(after) - player.score(before)
+  signed = if gain >= 0 { "+{gain}" } else { "{gain}" }
+  "  {owner(player).pad_end(10)} {signed.pad_start(4)}  {listed(made)} of size {size}{origin}"
+}
+
+// Says what one snip did to each snowflake.
+pub fn effects(before: Wedge, after: Wedge) -> Text {
+  "{effect_on(:human, before, after)}\n{effect_on(:computer, before, after)}"
+}
+
+pub fn refusal(cell: Cell, reason: Refusal) -> Text {
+  match reason {
+    :already_gone => "{cell.name()} is already gone."
+    :breaks(:human) => "Snipping {cell.name()} would break your snowflake apart."
+    :breaks(:computer) => "Snipping {cell.name()} would break the computer's snowflake apart."
+    :breaks_both => "Snipping {cell.name()} would break both snowflakes apart."
+    :game_over => "The game is over."
+  }
 }

@@ -1,0 +1,58 @@
+import ./helpers { game_after, snipped }
+
+test "the board shows the wedge, both snowflakes and how their scores add up" {
+  expect board(game_after("a4 b8 h8")) == """
+    The wedge                 Yours: 32                 Computer's: 29
+    1  #                      ▄█████▄██▄█████▄          ███▄███▀▀███▄███
+    2  + #                    ████████████████          ▀██████████████▀
+    3  # + #                  ███████▄▄███████          ████████████████
+    4  . # # #                ▄███▀██████▀███▄          █▀█████▀▀█████▀█
+    5  # # # # #              ▀███▄██████▄███▀          █▄█████▄▄█████▄█
+    6  # # # # # #            ███████▀▀███████          ████████████████
+    7  + # # # # # #          ████████████████          ▄██████████████▄
+    8  # . # # # # # .        ▀█████▀██▀█████▀          ███▀███▄▄███▀███
+       a b c d e f g h        16 pinholes x 2 = 32      12 pinholes x 2 = 24
+                                                        1 petal x 5 = 5
+    """
+}
+
+test "a snip's effects name the holes that it makes and merges" {
+  expect effects(snipped(""), snipped("a5")) == """
+      Yours        +8  4 pinholes of size 2
+      Computer's  +16  8 pinholes of size 1
+    """
+  expect effects(snipped("a3 a5 b5"), snipped("a3 a5 b5 a4")) == """
+      Yours       +24  4 windows of size 8, from 4 pinholes and 4 petals
+      Computer's   +8  8 petals of size 4, from 16 pinholes
+    """
+  expect effects(snipped("a1 a2"), snipped("a1 a2 b2")) == """
+      Yours        +0  1 gash of size 16, from 1 gash
+      Computer's   +0  4 petals of size 4, from 4 petals
+    """
+  expect effects(snipped("a1"), snipped("a1 a2"))
+    .starts_with("  Yours        -2  1 gash of size 12")
+}
+
+test "the ending names the winner" {
+  expect ending(game_after("c8")).ends_with("\nYou win, 16 to 8!")
+  expect ending(game_after("a5")).ends_with("\nThe computer wins, 16 to 8.")
+  expect ending(game_after("c5")).ends_with("\nIt's a draw, at 16 each.")
+}
+
+// Reads the squares back from a picture's lines, starting at this column.
+fn read_large(lines: [Str], column: Int) -> Sheet {
+  var cut = [false; width * width]
+  for y in 0..width {
+    chars = lines[y].pad_end(80).char_list()
+    for x in 0..width { cut[y * width + x] = chars[column + 2 * x] == ' ' }
+  }
+
+  Sheet { cut }
+}
+
+test "the ending draws each player's own sheet" {
+  game = game_after("a1 a4 c8 d6 e5 d8")
+  text = ending(game)
+  expect read_large(text.lines()[3..], 0) == unfold(game.wedge, :left_crease)
+  expect read_large(text.lines()[3..], 40) == unfold(game.wedge, :bottom_crease)
+}
