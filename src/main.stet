@@ -1,16 +1,35 @@
-// Reads the names of cells to snip, one on each line, and then unfolds both sheets.
+import cli
 import io
-import ./sheet { Fold, unfold }
-import ./view
-import ./wedge { Cell, Wedge }
+import ./computer { Level }
+import ./session { Session }
 
-fn main() {
-  var wedge = Wedge {}
-  io.each_stdin_line(line => {
-    if Cell.from_name(line.utf8_lossy()) is some(cell) { wedge = wedge.without(cell) }
-  })
+// One Wedge, Two Snowflakes: a paper-cutting duel against the computer.
+data Options {
+  level: Level = :normal,  // how far the computer looks ahead
+  computer_first: Bool,    // let the computer snip first
+  seed: u32?,              // play the game with this number again
+}
 
-  for fold in Fold.all {
-    Console.print(view.large_picture(unfold(wedge, fold)).join("\n") + "\n")
+Options is cli.Cli { level as "--level", seed as "--seed N" }
+
+fn play(options: Options) {
+  seed = options.seed else u32(Random.below(1_000_000))
+  var session =
+    Session(seed, options.level, if options.computer_first { :computer } else { :human })
+  Console.print("ONE WEDGE, TWO SNOWFLAKES (seed {seed}, {options.level.name})\n")
+  Console.print(session.open())
+
+  var input = io.stdin()
+  while not session.is_finished() {
+    Console.print(match input.read_line() {
+      some(line) => session.respond(line.utf8_lossy())
+      none => session.quit()
+    })
   }
+}
+
+fn main() -> u8 {
+  options = cli.read<Options>("snowflakes") catch e { return cli.report(e) }
+  play(options) catch e { return io.report(1, "snowflakes: {e}") }
+  0
 }

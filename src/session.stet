@@ -1,0 +1,104 @@
+// A game as a conversation: it takes the lines that the player types, and returns what to print.
+import random
+import ./computer { Level }
+import ./game { Game, Player, snips_each }
+import ./score { Kind }
+import ./view
+import ./wedge { Cell }
+
+fn help() -> Text {
+  points = Kind.all.map(kind => "  {kind.name.pad_end(8)} size {kind.sizes} scores {kind.points}")
+  """
+    Two folded sheets are stacked, and every snip goes through both. You and the
+    computer get {snips_each} snips each, and the snowflake with the higher score wins.
+
+    The wedge's LEFT edge is a crease of your sheet, its BOTTOM edge is a crease of
+    the computer's, and its slope is a crease of both. Holes that meet across a
+    crease are one. So a notch on the left opens into 4 holes for you, and 8 of half
+    the size in the rim of the computer's. On the bottom, it's the other way around.
+
+    Every hole scores by its size in squares:
+    {points.join("\n")}
+    Small notches pay best on your rim, and deep ones on your crease, until someone
+    widens them into a gash.
+
+    In the wedge, # can be snipped, . is gone, and + holds a snowflake together.
+      c5      snip that cell
+      show    draw the board again
+      help    print this again
+      quit    leave the game
+    """
+}
+
+type Command = snip(Cell) | show | help | quit
+
+fn parse(line: Str) -> Command? {
+  typed = line.lower_ascii()
+  match typed.words().list() {
+    [] | ["show"] => :show
+    ["help" | "?"] => :help
+    ["quit" | "q"] => :quit
+    [name] => :snip(try Cell.from_name(name))
+    else => none
+  }
+}
+
+pub type Session { game: Game, level: Level, rng: random.Rng, has_quit: Bool = false }
+
+pub fn Session.new(seed: u32, level: Level, first: Player) -> Session {
+  var rng = random.new(seed)
+  game = Game.deal(edit rng, first)
+  Session { game, level, rng }
+}
+
+pub fn Session.is_finished(self) -> Bool { @has_quit or @game.is_over() }
+
+// Explains the game, and goes as far as the player's first turn.
+pub fn Session.open(edit self) -> Text {
+  claim @game.to_move == :human or @game.is_over()
+
+  dealt = @game.wedge.snipped.map(cell => cell.name()).join(", ")
+  "{help()}\n\nThe paper comes with {dealt} already snipped.\n{@play_on()}"
+}
+
+pub fn Session.respond(edit self, line: Str) -> Text {
+  // The player never gets to snip in the computer's turn.
+  claim if old @game.to_move == :human { @game.to_move == :human or @game.is_over() }
+
+  command = parse(line)
+    else return @ask("That isn't a cell of the wedge or a command. Type a cell, like c5, or help.")
+
+  match command {
+    :snip(cell) => @snip(cell)
+    :show => @ask(view.board(@game))
+    :help => @ask(help())
+    :quit => @quit()
+  }
+}
+
+pub fn Session.quit(edit self) -> Text {
+  @has_quit = true
+  "You put the scissors down. The game is left unfinished."
+}
+
+fn Session.ask(self, message: Str) -> Text {
+  "{message}\n\nYour snip? ({@game.turns_left.ceil_div(2)} left)"
+}
+
+fn Session.snip(edit self, cell: Cell) -> Text {
+  before = @game.wedge
+  @game.snip(cell) catch reason { return @ask(view.refusal(cell, reason)) }
+  "You snip {cell.name()}.\n{view.effects(before, @game.wedge)}\n{@play_on()}"
+}
+
+// Lets the computer snip if it's its turn, and then asks for the next snip or ends the game.
+fn Session.play_on(edit self) -> Text {
+  var report = ""
+  if @game.to_move is :computer and computer.choose(@game, @level, edit @rng) is some(cell) {
+    before = @game.wedge
+    @game.snip(cell) catch _ { panic("the computer only chooses snips that are allowed") }
+    report = "The computer snips {cell.name()}.\n{view.effects(before, @game.wedge)}\n"
+  }
+
+  "{report}\n{if @game.is_over() { view.ending(@game) } else { @ask(view.board(@game)) }}"
+}

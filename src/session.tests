@@ -1,0 +1,60 @@
+import ./helpers { cell }
+import ./wedge { all_cells }
+
+// This game starts with e8, a3 and d6 snipped.
+fn opened(first: Player = :human) -> Session {
+  var session = Session(1, :normal, first)
+  _ = session.open()
+  session
+}
+
+test "a snip is made, in either case and with spaces around it, and the computer answers" {
+  var session = opened()
+  reply = session.respond(each("c8", " C8\t"))
+  expect reply.starts_with("You snip c8.\n") and reply.ends_with("\nYour snip? (6 left)")
+  snipped = session.game.wedge.snipped
+  expect snipped.size == 5 and snipped[3] == cell("c8")
+  expect reply.contains("\nThe computer snips {snipped[4].name()}.\n")
+}
+
+test "a line that isn't an allowed snip costs nothing" {
+  (line, answer) = each(
+    ("a3", "a3 is already gone."),
+    ("a2", "Snipping a2 would break both snowflakes apart."),
+    ("b1", "That isn't a cell"),
+    ("c8 d8", "That isn't a cell"),
+    ("❄", "That isn't a cell"),
+    ("", "The wedge "),
+    ("show", "The wedge "),
+    ("help", "Two folded sheets"),
+  )
+  var session = opened()
+  reply = session.respond(line)
+  expect reply.starts_with(answer) and reply.ends_with("\nYour snip? (7 left)")
+  expect session.game == opened().game and not session.is_finished()
+}
+
+test "the computer can go first" {
+  var session = Session(1, :normal, :computer)
+  reply = session.open()
+  expect reply.contains("\nThe computer snips ") and reply.ends_with("\nYour snip? (7 left)")
+  expect session.game.wedge.snipped.size == 4
+}
+
+test "a whole game has seven snips each, and fits in 80 columns" (seed: u32, first: Player) {
+  var session = Session(seed, :easy, first), rng = random.new(seed)
+  var transcript = session.open()
+  while not session.is_finished() {
+    cell = rng.choice(all_cells()) else panic("the wedge has cells")
+    transcript += "\n" + session.respond(cell.name())
+  }
+
+  expect transcript.count("You snip ") == 7 and transcript.count("The computer snips ") == 7
+  expect transcript.ends_with(view.ending(session.game))
+  expect transcript.lines().all(line => line.char_count() <= 80)
+}
+
+test "any line gets an answer" (line: Text) {
+  var session = opened()
+  expect not session.respond(line).is_empty()
+}
