@@ -24,18 +24,22 @@ fn help() -> Text {
 
     In the wedge, # can be snipped, . is gone, and + holds a snowflake together.
       c5      snip that cell
+      try c5  see what that snip would do, without making it
+      hint    ask for a good snip
       show    draw the board again
       help    print this again
       quit    leave the game
     """
 }
 
-type Command = snip(Cell) | show | help | quit
+type Command = snip(Cell) | preview(Cell) | hint | show | help | quit
 
 fn parse(line: Str) -> Command? {
   typed = line.lower_ascii()
   match typed.words().list() {
     [] | ["show"] => :show
+    ["try", name] => :preview(try Cell.from_name(name))
+    ["hint"] => :hint
     ["help" | "?"] => :help
     ["quit" | "q"] => :quit
     [name] => :snip(try Cell.from_name(name))
@@ -70,6 +74,8 @@ pub fn Session.respond(edit self, line: Str) -> Text {
 
   match command {
     :snip(cell) => @snip(cell)
+    :preview(cell) => @ask(@preview(cell))
+    :hint => @ask(@hint())
     :show => @ask(view.board(@game))
     :help => @ask(help())
     :quit => @quit()
@@ -89,6 +95,18 @@ fn Session.snip(edit self, cell: Cell) -> Text {
   before = @game.wedge
   @game.snip(cell) catch reason { return @ask(view.refusal(cell, reason)) }
   "You snip {cell.name()}.\n{view.effects(before, @game.wedge)}\n{@play_on()}"
+}
+
+fn Session.preview(self, cell: Cell) -> Text {
+  var trial = copy @game
+  trial.snip(cell) catch reason { return view.refusal(cell, reason) }
+  "If you snip {cell.name()}:\n{view.effects(@game.wedge, trial.wedge)}"
+}
+
+fn Session.hint(self) -> Text {
+  var rng = copy @rng  // Asking for a hint mustn't change how the computer plays.
+  cell = computer.choose(@game, :hard, edit rng) else return "The game is over."
+  "{cell.name()} looks good. {@preview(cell)}"
 }
 
 // Lets the computer snip if it's its turn, and then asks for the next snip or ends the game.

@@ -24,6 +24,13 @@ test "a line that isn't an allowed snip costs nothing" {
     ("b1", "That isn't a cell"),
     ("c8 d8", "That isn't a cell"),
     ("❄", "That isn't a cell"),
+    (
+      "try c8",
+      "If you snip c8:\n  Yours       +16  8 pinholes of size 1\n  Computer's   +8  4 pin",
+    ),
+    ("try a2", "Snipping a2 would break both snowflakes apart."),
+    ("try", "That isn't a cell"),
+    ("try b1", "That isn't a cell"),
     ("", "The wedge "),
     ("show", "The wedge "),
     ("help", "Two folded sheets"),
@@ -32,6 +39,14 @@ test "a line that isn't an allowed snip costs nothing" {
   reply = session.respond(line)
   expect reply.starts_with(answer) and reply.ends_with("\nYour snip? (7 left)")
   expect session.game == opened().game and not session.is_finished()
+}
+
+test "a hint names an allowed snip, and doesn't change how the game goes" {
+  var helped = opened(), alone = opened()
+  name = copy helped.respond("hint").cut(' ').0
+  reply = helped.respond(name)
+  expect reply.starts_with("You snip {name}.") and reply == alone.respond(name)
+  expect helped.rng.next() == alone.rng.next()
 }
 
 test "the computer can go first" {
