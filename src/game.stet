@@ -91,7 +91,11 @@ pub fn Game.choices(self) -> List<Cell> {
   all_cells().filter(cell => refusal(@wedge, cell) is none)
 }
 
-pub fn Game.is_over(self) -> Bool { @choices().is_empty() }
+pub fn Game.is_over(self) -> Bool {
+  claim result == (@turns_left == 0 or every cell: Cell { not can_snip(@wedge, cell) })
+
+  @choices().is_empty()
+}
 
 // Makes the snip for the player to move.
 pub fn Game.snip(edit self, cell: Cell) {

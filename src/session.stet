@@ -92,6 +92,8 @@ fn Session.ask(self, message: Str) -> Text {
 }
 
 fn Session.snip(edit self, cell: Cell) -> Text {
+  claim if old @game.to_move == :human { @game.to_move == :human or @game.is_over() }
+
   before = @game.wedge
   @game.snip(cell) catch reason { return @ask(view.refusal(cell, reason)) }
   "You snip {cell.name()}.\n{view.effects(before, @game.wedge)}\n{@play_on()}"
@@ -111,6 +113,8 @@ fn Session.hint(self) -> Text {
 
 // Lets the computer snip if it's its turn, and then asks for the next snip or ends the game.
 fn Session.play_on(edit self) -> Text {
+  claim @game.to_move == :human or @game.is_over()
+
   var report = ""
   if @game.to_move is :computer and computer.choose(@game, @level, edit @rng) is some(cell) {
     before = @game.wedge
