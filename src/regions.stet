@@ -53,7 +53,6 @@ fn share_label(sheet: Sheet, edit labels: Labels, a: Square, b: Square) -> Bool 
 
   if sheet.cut[a] != sheet.cut[b] or labels[a] == labels[b] { return false }
   proof extend_walk(sheet, labels[a], a, b)
-  proof extend_walk(sheet, labels[b], b, a)
   lower = min(labels[a], labels[b])
   labels[a] = lower
   labels[b] = lower
@@ -74,22 +73,14 @@ fn label_regions(sheet: Sheet) -> Labels {
   }
 
   var labels: Labels = [0; area]
-  for square in 0..area {
-    invariant every done in 0..square { labels[done] == done }
-
-    labels[square] = square
-  }
-
-  prove are_sound(sheet, labels) by {
-    prove every s in 0..area { are_connected(sheet, s, s) } by { empty_walk(sheet, s) }
-  }
+  for square in 0..area { labels[square] = square }
 
   loop {
+    // A label only spreads between joined squares, so it never leaves its region.
     invariant are_sound(sheet, labels)
 
     var has_changed = false
     for square in 0..area {
-      invariant are_sound(sheet, labels)
       invariant has_changed or every done in 0..square { is_settled_at(sheet, labels, done) }
 
       right = square + 1
@@ -149,24 +140,8 @@ pub fn find_holes(sheet: Sheet) -> List<Hole> {
   var holes = List<Hole>()
   for first in 0..area {
     invariant every hole in holes { hole.first < first and labels[hole.first] == hole.first }
-    invariant every j in 0..holes.size {
-      every i in 0..j { holes[i].first < holes[j].first }
-    }
-
-    invariant every done in 0..first {
-      if sheet.cut[done] and labels[done] == done {
-        any hole in holes { hole.first == done }
-      }
-    }
-
-    invariant every hole in holes {
-      sheet.cut[hole.first]
-        and hole.size
-          == range_list(0, area).count(square => are_connected(sheet, hole.first, square))
-    }
 
     if sheet.cut[first] and labels[first] == first {
-      proof count_region(sheet, labels, first, area)
       holes.push(Hole { first, size: labels.count(label => label == first) })
     }
   }

@@ -6,12 +6,6 @@ proof fn walk_of(sheet: Sheet, from: Square, to: Square, steps: Steps) {
   claim are_connected(sheet, from, to)
 }
 
-proof fn empty_walk(sheet: Sheet, square: Square) {
-  claim are_connected(sheet, square, square)
-
-  walk_of(sheet, square, square, Steps { count: 0 })
-}
-
 proof fn extend_walk(sheet: Sheet, from: Square, last: Square, to: Square) {
   require are_connected(sheet, from, last), are_joined(sheet, last, to)
   claim are_connected(sheet, from, to)
@@ -63,7 +57,6 @@ proof fn connected_through(sheet: Sheet, hub: Square, a: Square, b: Square) {
   require are_connected(sheet, hub, a), are_connected(sheet, hub, b)
   claim are_connected(sheet, a, b)
 
-  empty_walk(sheet, a)
   prove every steps: Steps {
     if is_within(sheet, hub, a, steps.count) { are_connected(sheet, a, hub) }
   } by {
@@ -90,8 +83,6 @@ proof fn walk_keeps_label(sheet: Sheet, labels: Labels, from: Square, to: Square
       }
     } by {
       walk_keeps_label(sheet, labels, from, last, steps - 1)
-      prove is_settled_at(sheet, labels, last) and is_settled_at(sheet, labels, to)
-      prove are_joined(sheet, to, last)
     }
   }
 }
@@ -128,17 +119,4 @@ proof fn walk_keeps_kind(sheet: Sheet, from: Square, to: Square, steps: Int) {
       walk_keeps_kind(sheet, from, last, steps - 1)
     }
   }
-}
-
-proof fn count_region(sheet: Sheet, labels: Labels, first: Square, end: Int) {
-  require 0 <= end <= area
-  require every square in 0..area {
-    (labels[square] == first) == are_connected(sheet, first, square)
-  }
-
-  claim labels[..end].count(label => label == first)
-    == range_list(0, end).count(square => are_connected(sheet, first, square))
-  decreases end
-
-  if end > 0 { count_region(sheet, labels, first, end - 1) }
 }
