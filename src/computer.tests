@@ -25,6 +25,13 @@ test "the computer's snip is the best that a plain search finds" {
   expect -plain_forecast(game, depth - 1) == best
 }
 
+// In this position, each depth has a different best snip. It's d8 at 3 snips, and a1 at 5.
+test "the levels look 1, 2 and 4 snips ahead" {
+  (level, best) = each((Level.easy, "e8"), (Level.normal, "c8"), (Level.hard, "c6"))
+  var rng = random.new(each(0..3))
+  expect choose(game_after("a7 b5 c7 f8 b3 c3 b4"), level, edit rng) == cell(best)
+}
+
 test "the computer has no snip once the game is over" {
   var rng = random.new(0)
   expect choose(game_after("a1 a2 b2 a3 b3 c3 a4 b4 c4 d4 a5 b5 c5 d5"), :hard, edit rng) is none

@@ -19,6 +19,21 @@ test "the seed that's printed plays the same game again" with scenarios {
   })
 }
 
+// With this seed, no two levels would open alike.
+test "the computer plays at the level that's asked for, or else at normal" with scenarios {
+  (option, level, opening) = each(
+    ("--level easy", "easy", "a3"),
+    ("--level normal", "normal", "e7"),
+    ("--level hard", "hard", "a1"),
+    ("", "normal", "e7"),
+  )
+  scenarios.run(main, autostart: false, () => {
+    printed = run_command("--seed 5 --computer-first {option}").stdout
+    expect printed.starts_with("ONE WEDGE, TWO SNOWFLAKES (seed 5, {level})\n")
+    expect printed.contains("\nThe computer snips {opening}.\n")
+  })
+}
+
 test "a wrong option is refused" with scenarios {
   arguments = each("--level expert", "--seed -1", "--seed 4294967296", "c5")
   scenarios.run(main, autostart: false, () => {

@@ -1,4 +1,4 @@
-import ./helpers { cell }
+import ./helpers { cell, game_after }
 import ./wedge { all_cells }
 
 // This game starts with e8, a3 and d6 snipped.
@@ -47,6 +47,22 @@ test "a hint names an allowed snip, and doesn't change how the game goes" {
   reply = helped.respond(name)
   expect reply.starts_with("You snip {name}.") and reply == alone.respond(name)
   expect helped.rng.next() == alone.rng.next()
+}
+
+fn resumed(names: Str, level: Level) -> Session {
+  Session { game: game_after(names), level, rng: random.new(0) }
+}
+
+test "the computer answers at the session's level" {
+  (level, answer) = each((Level.easy, "e8"), (Level.normal, "c8"), (Level.hard, "c6"))
+  var session = resumed("a7 b5 c7 f8 b3 c3", level)
+  expect session.respond("b4").contains("\nThe computer snips {answer}.\n")
+}
+
+// Looking 1, 2, 3 or 5 snips ahead would give d8, a5, b6, or g7 and h8.
+test "a hint looks 4 snips ahead, whatever the session's level" {
+  var session = resumed("d4 c6 b5 b8 a1 f7", each(Level.all))
+  expect session.respond("hint").starts_with("b3 looks good. If you snip b3:\n")
 }
 
 test "the computer can go first" {
