@@ -2,7 +2,7 @@
 import random
 import ./regions { all_paper_is_connected, is_one_piece }
 import ./score { score }
-import ./sheet { Fold, unfold }
+import ./sheet { Fold, Sheet, unfold }
 import ./wedge { Cell, Wedge, all_cells }
 
 pub const snips_each = 7
@@ -19,7 +19,22 @@ pub fn Player.rival(self) -> Player {
   if self is :human { :computer } else { :human }
 }
 
-pub fn Player.score(self, wedge: Wedge) -> Int { score(unfold(wedge, @fold)) }
+// Returns this player's own snowflake.
+pub fn Player.sheet(self, wedge: Wedge) -> Sheet {
+  // Your sheet opens along the wedge's left edge, and the computer's along its bottom edge. This
+  // names no fold, so that it doesn't take a fold's name on trust.
+  claim every cell: Cell {
+    (x, y, is_gone) = (cell.column, cell.row, wedge.snipped.has(cell))
+    match self {
+      :human => result.is_cut(8 + x, 8 + y) == is_gone and result.is_cut(7 - x, 8 + y) == is_gone
+      :computer => result.is_cut(x, y) == is_gone and result.is_cut(x, 15 - y) == is_gone
+    }
+  }
+
+  unfold(wedge, @fold)
+}
+
+pub fn Player.score(self, wedge: Wedge) -> Int { score(@sheet(wedge)) }
 
 pub spec fn both_are_whole(wedge: Wedge) -> Bool {
   all_paper_is_connected(unfold(wedge, :left_crease))
@@ -32,13 +47,25 @@ pub spec fn can_snip(wedge: Wedge, cell: Cell) -> Bool {
 
 pub type Refusal = already_gone | breaks(Player) | breaks_both | game_over
 
+spec fn would_break(wedge: Wedge, cell: Cell, player: Player) -> Bool {
+  not all_paper_is_connected(player.sheet(wedge.without(cell)))
+}
+
 fn refusal(wedge: Wedge, cell: Cell) -> Refusal? {
   claim (result is none) == can_snip(wedge, cell)
 
+  // The reason is true, and names the right player's snowflake.
+  claim (result is some(:already_gone)) == wedge.snipped.has(cell)
+  claim if not wedge.snipped.has(cell) {
+    every player: Player {
+      would_break(wedge, cell, player) == (result == :breaks(player) or result == :breaks_both)
+    }
+  }
+
   if wedge.is_snipped(cell) { return :already_gone }
   after = wedge.without(cell)
-  human_holds = is_one_piece(unfold(after, Player.human.fold))
-  computer_holds = is_one_piece(unfold(after, Player.computer.fold))
+  human_holds = is_one_piece(Player.human.sheet(after))
+  computer_holds = is_one_piece(Player.computer.sheet(after))
   match (human_holds, computer_holds) {
     (true, true) => none
     (false, true) => :breaks(:human)
@@ -116,9 +143,10 @@ pub fn Game.snip(edit self, cell: Cell) {
 
 // Returns the player with the higher score, or none if they're level.
 pub fn Game.leader(self) -> Player? {
-  claim every player: Player {
-    (result == player) == (player.score(@wedge) > player.rival().score(@wedge))
-  }
+  spec yours = score(Player.human.sheet(@wedge))
+  spec theirs = score(Player.computer.sheet(@wedge))
+  claim (result is some(:human)) == (yours > theirs)
+  claim (result is some(:computer)) == (theirs > yours)
 
   lead = Player.human.score(@wedge) - Player.computer.score(@wedge)
   if lead > 0 { :human } else if lead < 0 { :computer } else { none }

@@ -2,7 +2,7 @@
 import ./game { Game, Player, Refusal }
 import ./regions { Hole, find_holes }
 import ./score { Kind, kind_of }
-import ./sheet { Sheet, unfold, width }
+import ./sheet { Sheet, width }
 import ./wedge { Cell, Wedge, column_letter, side }
 
 // A character is about twice as tall as it's wide, so each square takes two.
@@ -85,7 +85,7 @@ table owner(player: Player) -> Str {
 }
 
 fn snowflake(wedge: Wedge, player: Player, picture: fn(Sheet) -> List<Text>) -> List<Text> {
-  sheet = unfold(wedge, player.fold)
+  sheet = player.sheet(wedge)
   heading: List<Text> = ["{owner(player)}: {player.score(wedge)}"]
   heading + picture(sheet) + tally(sheet)
 }
@@ -133,8 +133,8 @@ fn listed(holes: [Hole]) -> Text {
 }
 
 fn effect_on(player: Player, before: Wedge, after: Wedge) -> Text {
-  had = find_holes(unfold(before, player.fold))
-  has = find_holes(unfold(after, player.fold))
+  had = find_holes(player.sheet(before))
+  has = find_holes(player.sheet(after))
   lost = had.filter(hole => not has.has(hole))
   made = has.filter(hole => not had.has(hole))
 

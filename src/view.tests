@@ -1,4 +1,5 @@
-import ./helpers { game_after, snipped }
+import ./helpers { cell, game_after, snipped }
+import ./sheet { unfold }
 
 test "the board shows the wedge, both snowflakes and how their scores add up" {
   expect board(game_after("a4 b8 h8")) == """
@@ -37,6 +38,12 @@ test "the ending names the winner" {
   expect ending(game_after("c8")).ends_with("\nYou win, 16 to 8!")
   expect ending(game_after("a5")).ends_with("\nThe computer wins, 16 to 8.")
   expect ending(game_after("c5")).ends_with("\nIt's a draw, at 16 each.")
+}
+
+test "a refusal says whose snowflake would break" {
+  expect refusal(cell("a8"), :breaks(:human)) == "Snipping a8 would break your snowflake apart."
+  expect refusal(cell("a8"), :breaks(:computer))
+    == "Snipping a8 would break the computer's snowflake apart."
 }
 
 // Reads the squares back from a picture's lines, starting at this column.
