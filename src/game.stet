@@ -16,6 +16,8 @@ pub table Player | fold: Fold {
 }
 
 pub fn Player.rival(self) -> Player {
+  claim result != self
+
   if self is :human { :computer } else { :human }
 }
 
@@ -84,10 +86,10 @@ pub type Game {
 
 // Starts from this wedge, unless it's broken or gives somebody a lead.
 pub fn Game.start(take wedge: Wedge, first: Player) -> Game? {
+  claim (result is not none)
+    == (both_are_whole(wedge) and Player.human.score(wedge) == Player.computer.score(wedge))
   claim if result is some(game) {
-    Player.human.score(game.wedge) == Player.computer.score(game.wedge)
-      and game.to_move == first
-      and game.turns_left == 2 * snips_each
+    game.wedge == wedge and game.to_move == first and game.turns_left == 14
   }
 
   if not is_one_piece(unfold(wedge, :left_crease)) { return none }
@@ -100,7 +102,7 @@ pub fn Game.start(take wedge: Wedge, first: Player) -> Game? {
 // just mirror the first.
 pub fn Game.deal(edit rng: random.Rng, first: Player) -> Game {
   claim Player.human.score(result.wedge) == Player.computer.score(result.wedge)
-  claim result.to_move == first and result.turns_left == 2 * snips_each
+  claim result.to_move == first and result.turns_left == 14 and result.wedge.snipped.size == 3
 
   loop {
     wedge = Wedge { snipped: rng.sample(all_cells(), opening_snips) }

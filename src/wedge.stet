@@ -23,15 +23,34 @@ pub fn all_cells() -> List<Cell> {
 
 pub fn column_letter(column: Line) -> Char { Char(letters[column]) }
 
-pub fn Cell.name(self) -> Text { "{column_letter(@column)}{@row + 1}" }
+pub spec fn Cell.has_name(self, name: [u8]) -> Bool {
+  name.size == 2 and name[0] - 'a' == @column and name[1] - '1' == @row
+}
 
-pub fn Cell.from_name(name: Str) -> Cell? { all_cells().first_where(cell => cell.name() == name) }
+pub fn Cell.name(self) -> Text {
+  claim @has_name(result)
+
+  "{column_letter(@column)}{@row + 1}"
+}
+
+pub fn Cell.from_name(name: Str) -> Cell? {
+  claim every cell: Cell { (result == cell) == cell.has_name(name) }
+
+  all_cells().first_where(cell => cell.name() == name)
+}
 
 pub data Wedge { snipped: List<Cell> = [] }
 
 pub fn Wedge.is_snipped(self, cell: Cell) -> Bool { @snipped.has(cell) }
 
-pub fn Wedge.without(take self, cell: Cell) -> Wedge { Wedge { snipped: @snipped + [cell] } }
+pub fn Wedge.without(take self, cell: Cell) -> Wedge {
+  // The rule for which snips are allowed is stated with this, so it needs a claim of its own.
+  claim every other: Cell {
+    result.snipped.has(other) == (other == cell or @snipped.has(other))
+  }
+
+  Wedge { snipped: @snipped + [cell] }
+}
 
 expect all_cells().size == 36
 expect Cell.from_name("c5") == Cell { row: 4, column: 2 }
