@@ -1,10 +1,10 @@
 // A game as a conversation: it takes the lines that the player types, and returns what to print.
 import random
 import ./computer { Level }
-import ./game { Game, Player, snips_each }
+import ./game { Game, Player, can_snip, snips_each }
 import ./score { Kind }
 import ./view
-import ./wedge { Cell }
+import ./wedge { Cell, Wedge }
 
 fn help() -> Text {
   points = Kind.all.map(kind => "  {kind.name.pad_end(8)} size {kind.sizes} scores {kind.points}")
@@ -35,6 +35,11 @@ fn help() -> Text {
 type Command = snip(Cell) | preview(Cell) | hint | show | help | quit
 
 fn parse(line: Str) -> Command? {
+  // A line is a snip exactly when its only word is that cell's name, so `try c5` never is.
+  claim every cell: Cell {
+    (result == :snip(cell)) == (line.lower_ascii().word_list() is [word] and cell.has_name(word))
+  }
+
   typed = line.lower_ascii()
   match typed.words().list() {
     [] | ["show"] => :show
@@ -47,9 +52,26 @@ fn parse(line: Str) -> Command? {
   }
 }
 
+// The computer's turn came on this wedge, and `after` is the game once it's done. It makes exactly
+// one allowed snip, or none if the game is over.
+spec fn computer_has_played(wedge: Wedge, turns_left: Int, after: Game) -> Bool {
+  if turns_left == 0 or every cell: Cell { not can_snip(wedge, cell) } {
+    return after.wedge == wedge and after.turns_left == turns_left
+  }
+
+  after.wedge.snipped.last() is some(cell)
+    and after.wedge.snipped == wedge.snipped + [cell]
+    and after.turns_left == turns_left - 1
+    and can_snip(wedge, cell)
+}
+
 pub type Session { game: Game, level: Level, rng: random.Rng, has_quit: Bool = false }
+  claim every method { @level == old @level }
 
 pub fn Session.new(seed: u32, level: Level, first: Player) -> Session {
+  claim result.level == level and result.game.to_move == first and not result.has_quit
+  claim result.game.turns_left == 14
+
   var rng = random.new(seed)
   game = Game.deal(edit rng, first)
   Session { game, level, rng }
@@ -60,6 +82,12 @@ pub fn Session.is_finished(self) -> Bool { @has_quit or @game.is_over() }
 // Explains the game, and goes as far as the player's first turn.
 pub fn Session.open(edit self) -> Text {
   claim @game.to_move == :human or @game.is_over()
+  claim match old @game.to_move {
+    :human => identical(self, old self)
+    :computer => computer_has_played(old @game.wedge, old @game.turns_left, @game)
+  }
+
+  claim @has_quit == old @has_quit
 
   dealt = @game.wedge.snipped.map(cell => cell.name()).join(", ")
   "{help()}\n\nThe paper comes with {dealt} already snipped.\n{@play_on()}"
@@ -68,6 +96,18 @@ pub fn Session.open(edit self) -> Text {
 pub fn Session.respond(edit self, line: Str) -> Text {
   // The player never gets to snip in the computer's turn.
   claim if old @game.to_move == :human { @game.to_move == :human or @game.is_over() }
+
+  // An allowed snip takes the cell that's named, and then the computer has its turn. Quitting only
+  // quits. Any other line changes nothing, not even the chance that settles the computer's ties.
+  claim match parse(line) {
+    some(:snip(cell)) if old @game.turns_left > 0 and can_snip(old @game.wedge, cell) => @has_quit
+        == old @has_quit
+      and if old @game.to_move == :human {
+        computer_has_played((old @game.wedge).without(cell), old @game.turns_left - 1, @game)
+      }
+    some(:quit) => identical(self, Session { ..old self, has_quit: true })
+    else => identical(self, old self)
+  }
 
   command = parse(line)
     else return @ask("That isn't a cell of the wedge or a command. Type a cell, like c5, or help.")
@@ -93,6 +133,14 @@ fn Session.ask(self, message: Str) -> Text {
 
 fn Session.snip(edit self, cell: Cell) -> Text {
   claim if old @game.to_move == :human { @game.to_move == :human or @game.is_over() }
+  claim if old @game.turns_left > 0 and can_snip(old @game.wedge, cell) {
+    @has_quit == old @has_quit
+      and if old @game.to_move == :human {
+        computer_has_played((old @game.wedge).without(cell), old @game.turns_left - 1, @game)
+      }
+  } else {
+    identical(self, old self)
+  }
 
   before = @game.wedge
   @game.snip(cell) catch reason { return @ask(view.refusal(cell, reason)) }
@@ -114,6 +162,10 @@ fn Session.hint(self) -> Text {
 // Lets the computer snip if it's its turn, and then asks for the next snip or ends the game.
 fn Session.play_on(edit self) -> Text {
   claim @game.to_move == :human or @game.is_over()
+  claim match old @game.to_move {
+    :human => identical(self, old self)
+    :computer => computer_has_played(old @game.wedge, old @game.turns_left, @game)
+  }
 
   var report = ""
   if @game.to_move is :computer and computer.choose(@game, @level, edit @rng) is some(cell) {
