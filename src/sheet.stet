@@ -29,7 +29,7 @@ fn from_middle(at: Coordinate) -> Line {
 }
 
 // Returns the cell that this square lies under while the sheet is folded.
-fn cell_over(fold: Fold, x: Coordinate, y: Coordinate) -> Cell {
+pub fn cell_over(fold: Fold, x: Coordinate, y: Coordinate) -> Cell {
   near = min(from_middle(x), from_middle(y))
   far = max(from_middle(x), from_middle(y))
   match fold {
@@ -51,6 +51,11 @@ pub fn unfold(wedge: Wedge, fold: Fold) -> Sheet {
         and result.is_cut(x, y) == result.is_cut(x, width - 1 - y)
         and result.is_cut(x, y) == result.is_cut(y, x)
     }
+  }
+
+  // The same, a square at a time, which is the form that the sketch's proofs use.
+  claim every square in 0..area {
+    result.cut[square] == wedge.snipped.has(cell_over(fold, square % width, square / width))
   }
 
   var cut = [false; area]

@@ -1,9 +1,12 @@
 // A wedge in one word, for looking ahead. It works out what unfolding would show, without
 // unfolding. Only the computer's search relies on it, and the game checks each snip for itself.
-import ./regions { HoleSize }
+import ./game { both_are_whole }
+import ./regions { HoleSize, Steps, all_paper_is_connected, are_connected, are_joined, is_within }
 import ./score { kind_of }
-import ./sheet { Fold }
+import ./sheet { Fold, Sheet, Square, area, cell_over, unfold, width }
 import ./wedge { Cell, Wedge, all_cells, side }
+
+part proofs/cells, proofs/eighths, proofs/copies
 
 // A set of cells, with a bit for each, row by row.
 pub type Cells = u64
@@ -11,8 +14,20 @@ pub type Cells = u64
 pub fn bit(cell: Cell) -> Cells { u64(1) << (cell.row * side + cell.column) }
 
 fn cells_of(cells: [Cell]) -> Cells {
+  claim every cell: Cell {
+    has(result, cell.row * side + cell.column) == cells.has(cell)
+  }
+
   var set: Cells = 0
-  for cell in cells { set |= bit(cell) }
+  for at, cell in cells {
+    invariant every other: Cell {
+      has(set, other.row * side + other.column) == cells[..at].has(other)
+    }
+
+    proof adding_has(set, cell)
+    set |= bit(cell)
+  }
+
   set
 }
 
@@ -23,14 +38,34 @@ const slope: Cells = cells_of(all_cells().filter(cell => cell.row == cell.column
 
 pub fn first_of(cells: Cells) -> Cells { cells & (~cells +% 1) }
 
+// Adds to the region each of these cells that's beside it.
+fn grow(region: Cells, cells: Cells) -> Cells {
+  sideways = ((region <<% 1) & ~left_edge) | ((region & ~left_edge) >> 1)
+  (region | sideways | (region <<% side) | (region >> side)) & cells
+}
+
 // Returns the first of these cells, with all of them that it's connected to.
 fn first_region(cells: Cells) -> Cells {
+  claim is_first_region(result, cells)
+  claim terminates
+  claim never panics
+
   var region = first_of(cells)
+  spec var steps = 0
   loop {
-    sideways = ((region <<% 1) & ~left_edge) | ((region & ~left_edge) >> 1)
-    grown = (region | sideways | (region <<% side) | (region >> side)) & cells
-    if grown == region { return region }
+    invariant steps >= 0 and region == spread(cells, steps)
+    invariant is_subset(region, cells) and region <= cells
+    decreases cells - region
+
+    grown = grow(region, cells)
+    if grown == region {
+      proof spreading_stops(cells, Steps { count: steps })
+      return region
+    }
+
+    proof growing_adds(region, cells)
     region = grown
+    spec steps += 1
   }
 }
 
@@ -49,7 +84,22 @@ fn points(region: Cells, straight_crease: Cells) -> Int {
 
 pub data Sketch { paper: Cells }
 
+pub spec fn Sketch.is_of(self, wedge: Wedge) -> Bool {
+  is_subset(@paper, whole_wedge) and every cell: Cell {
+    has(@paper, cell.row * side + cell.column) != wedge.snipped.has(cell)
+  }
+}
+
 pub fn Sketch.of(wedge: Wedge) -> Sketch {
+  claim result.is_of(wedge) by {
+    prove every cell: Cell {
+      has(result.paper, cell.row * side + cell.column) != wedge.snipped.has(cell)
+    } by {
+      sets_have(whole_wedge, cells_of(wedge.snipped), cell.row * side + cell.column)
+      edges_have(:left_crease, cell.row * side + cell.column)
+    }
+  }
+
   Sketch { paper: whole_wedge & ~cells_of(wedge.snipped) }
 }
 
@@ -57,6 +107,20 @@ pub fn Sketch.without(self, cells: Cells) -> Sketch { Sketch { paper: @paper & ~
 
 // Both sheets hold if the paper is connected and still reaches every crease.
 pub fn Sketch.holds_together(self) -> Bool {
+  claim every wedge: Wedge {
+    if @is_of(wedge) { result == both_are_whole(wedge) }
+  } by {
+    sketch_is_paper(self, wedge, :left_crease)
+    sketch_is_paper(self, wedge, :bottom_crease)
+    one_copy_is_one_piece(first_region(@paper), @paper, unfold(wedge, :left_crease), :left_crease)
+    one_copy_is_one_piece(
+      first_region(@paper),
+      @paper,
+      unfold(wedge, :bottom_crease),
+      :bottom_crease,
+    )
+  }
+
   (@paper & left_edge) != 0
     and (@paper & bottom_edge) != 0
     and (@paper & slope) != 0

@@ -1,12 +1,12 @@
 // Lemmas about walks across a sheet.
 part of regions
 
-proof fn walk_of(sheet: Sheet, from: Square, to: Square, steps: Steps) {
+pub proof fn walk_of(sheet: Sheet, from: Square, to: Square, steps: Steps) {
   require is_within(sheet, from, to, steps.count)
   claim are_connected(sheet, from, to)
 }
 
-proof fn extend_walk(sheet: Sheet, from: Square, last: Square, to: Square) {
+pub proof fn extend_walk(sheet: Sheet, from: Square, last: Square, to: Square) {
   require are_connected(sheet, from, last), are_joined(sheet, last, to)
   claim are_connected(sheet, from, to)
 
@@ -53,7 +53,7 @@ proof fn walk_on(sheet: Sheet, from: Square, middle: Square, to: Square, steps: 
   }
 }
 
-proof fn connected_through(sheet: Sheet, hub: Square, a: Square, b: Square) {
+pub proof fn connected_through(sheet: Sheet, hub: Square, a: Square, b: Square) {
   require are_connected(sheet, hub, a), are_connected(sheet, hub, b)
   claim are_connected(sheet, a, b)
 
@@ -68,6 +68,21 @@ proof fn connected_through(sheet: Sheet, hub: Square, a: Square, b: Square) {
   } by {
     walk_on(sheet, a, hub, b, steps.count)
   }
+}
+
+pub proof fn walk_reverses(sheet: Sheet, from: Square, to: Square) {
+  require are_connected(sheet, from, to)
+  claim are_connected(sheet, to, from)
+
+  connected_through(sheet, from, to, from)
+}
+
+pub proof fn walks_join(sheet: Sheet, from: Square, middle: Square, to: Square) {
+  require are_connected(sheet, from, middle), are_connected(sheet, middle, to)
+  claim are_connected(sheet, from, to)
+
+  walk_reverses(sheet, from, middle)
+  connected_through(sheet, middle, from, to)
 }
 
 proof fn walk_keeps_label(sheet: Sheet, labels: Labels, from: Square, to: Square, steps: Int) {

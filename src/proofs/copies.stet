@@ -1,0 +1,352 @@
+// Why a region of the wedge opens into one, four or eight regions of a sheet, which are its copies.
+part of sketch
+
+spec fn reaches_crease(region: Cells, fold: Fold) -> Bool { (region & crease_of(fold)) != 0 }
+
+spec fn reaches_slope(region: Cells) -> Bool { (region & slope) != 0 }
+
+// Numbers the copy that's in this eighth. Eighths share one if the region reaches across to both.
+spec fn copy_in(region: Cells, fold: Fold, eighth: Eighth) -> Int {
+  match (reaches_crease(region, fold), reaches_slope(region)) {
+    (true, true) => 0
+    (true, false) => (eighth + 1) / 2 % 4
+    (false, true) => eighth / 2
+    (false, false) => eighth
+  }
+}
+
+spec fn copy_at(region: Cells, fold: Fold, square: Square) -> Int {
+  copy_in(region, fold, eighth_of(square))
+}
+
+spec fn is_in_copy(region: Cells, fold: Fold, number: Int, square: Square) -> Bool {
+  has(region, over(fold, square)) and copy_at(region, fold, square) == number
+}
+
+// These cells are all paper or all cut out, and include each region that they have any of.
+spec fn are_regions(cells: Cells, sheet: Sheet, fold: Fold, is_cut: Bool) -> Bool {
+  is_subset(cells, whole_wedge) and every a in 0..area {
+    if has(cells, over(fold, a)) {
+      sheet.cut[a] == is_cut and every b in 0..area {
+        if are_joined(sheet, a, b) { has(cells, over(fold, b)) }
+      }
+    }
+  }
+}
+
+// Each copy of this region is exactly one region of the sheet.
+spec fn opens_into_copies(region: Cells, sheet: Sheet, fold: Fold) -> Bool {
+  every a in 0..area {
+    every b in 0..area {
+      if has(region, over(fold, a)) {
+        are_connected(sheet, a, b) == is_in_copy(region, fold, copy_at(region, fold, a), b)
+      }
+    }
+  }
+}
+
+proof fn step_stays_in_region(region: Cells, cells: Cells, fold: Fold, a: Square, b: Square) {
+  require grow(region, cells) == region, share_side(a, b)
+  require has(region, over(fold, a)), has(cells, over(fold, b))
+  claim has(region, over(fold, b))
+
+  step_folds(fold, a, b)
+  grown_has(region, cells, over(fold, b))
+}
+
+proof fn step_stays_in_copy(region: Cells, fold: Fold, a: Square, b: Square) {
+  require share_side(a, b), has(region, over(fold, a)), has(region, over(fold, b))
+  claim copy_at(region, fold, a) == copy_at(region, fold, b)
+
+  step_folds(fold, a, b)
+  cell_reaches(region, fold, over(fold, a))
+  cell_reaches(region, fold, over(fold, b))
+}
+
+proof fn cell_reaches(region: Cells, fold: Fold, cell: Int) {
+  require is_cell(cell), has(region, cell)
+  claim if is_on_slope(cell) { reaches_slope(region) }
+  claim if is_on_crease(fold, cell) { reaches_crease(region, fold) }
+
+  edges_have(fold, cell)
+  sets_have(region, slope, cell)
+  sets_have(region, crease_of(fold), cell)
+}
+
+proof fn walk_stays_in_copy(
+  region: Cells,
+  sheet: Sheet,
+  fold: Fold,
+  is_cut: Bool,
+  from: Square,
+  to: Square,
+  steps: Int,
+) {
+  require are_regions(region, sheet, fold, is_cut), has(region, over(fold, from))
+  require is_within(sheet, from, to, steps)
+  claim is_in_copy(region, fold, copy_at(region, fold, from), to)
+  decreases steps
+
+  if from != to {
+    prove every last in 0..area {
+      if are_joined(sheet, last, to) and is_within(sheet, from, last, steps - 1) {
+        is_in_copy(region, fold, copy_at(region, fold, from), to)
+      }
+    } by {
+      walk_stays_in_copy(region, sheet, fold, is_cut, from, last, steps - 1)
+      step_stays_in_copy(region, fold, last, to)
+    }
+  }
+}
+
+// Within one eighth, the sheet has the same walks as the wedge.
+proof fn spread_opens(
+  cells: Cells,
+  sheet: Sheet,
+  fold: Fold,
+  is_cut: Bool,
+  eighth: Eighth,
+  cell: Int,
+  steps: Int,
+) {
+  require are_regions(cells, sheet, fold, is_cut), has(spread(cells, steps), cell)
+  require is_cell(lowest(cells)), is_cell(cell)
+  claim are_connected(sheet, under(fold, lowest(cells), eighth), under(fold, cell, eighth))
+  decreases steps
+
+  start = under(fold, lowest(cells), eighth)
+  if steps <= 0 {
+    first_has(cells, cell)
+    regions.walk_of(sheet, start, start, Steps { count: 0 })
+    return
+  }
+
+  earlier = spread(cells, steps - 1)
+  last = grown_from(earlier, cells, cell)
+  sets_have(earlier, cells, last)
+  sets_have(cells, whole_wedge, last)
+  edges_have(fold, last)
+  spread_opens(cells, sheet, fold, is_cut, eighth, last, steps - 1)
+  if last != cell {
+    sets_have(spread(cells, steps), cells, cell)
+    cell_folds_back(fold, last, eighth)
+    cell_folds_back(fold, cell, eighth)
+    neighbors_open_together(fold, last, cell, eighth)
+    regions.extend_walk(sheet, start, under(fold, last, eighth), under(fold, cell, eighth))
+  }
+}
+
+// The region is connected within each eighth.
+spec fn is_rooted(region: Cells, sheet: Sheet, fold: Fold, root: Int) -> Bool {
+  is_cell(root) and every cell in 0..64 {
+    every eighth in 0..8 {
+      if is_cell(cell) and has(region, cell) {
+        are_connected(sheet, under(fold, root, eighth), under(fold, cell, eighth))
+      }
+    }
+  }
+}
+
+proof fn walk_crosses_crease(
+  region: Cells,
+  sheet: Sheet,
+  fold: Fold,
+  is_cut: Bool,
+  root: Int,
+  a: Eighth,
+  b: Eighth,
+) {
+  require are_regions(region, sheet, fold, is_cut), is_rooted(region, sheet, fold, root)
+
+  spec by_slope = reaches_slope(region) and share_slope(a, b)
+
+  require by_slope or (reaches_crease(region, fold) and share_crease(a, b))
+
+  claim are_connected(sheet, under(fold, root, a), under(fold, root, b))
+
+  edge = if by_slope { slope } else { crease_of(fold) }
+  bridge = lowest(region & edge)
+  sets_have(region, edge, bridge)
+  edges_have(fold, bridge)
+  eighths_meet(fold, bridge, a, b)
+  if under(fold, bridge, a) != under(fold, bridge, b) {
+    cell_folds_back(fold, bridge, a)
+    cell_folds_back(fold, bridge, b)
+    regions.extend_walk(sheet, under(fold, root, a), under(fold, bridge, a), under(fold, bridge, b))
+  }
+
+  regions.walk_reverses(sheet, under(fold, root, b), under(fold, bridge, b))
+  regions.walks_join(sheet, under(fold, root, a), under(fold, bridge, b), under(fold, root, b))
+}
+
+// A region that reaches both kinds of crease goes all the way around the sheet.
+proof fn walk_goes_around(
+  region: Cells,
+  sheet: Sheet,
+  fold: Fold,
+  is_cut: Bool,
+  root: Int,
+  to: Eighth,
+) {
+  require are_regions(region, sheet, fold, is_cut), is_rooted(region, sheet, fold, root)
+  require reaches_slope(region), reaches_crease(region, fold)
+  claim are_connected(sheet, under(fold, root, 0), under(fold, root, to))
+  decreases to
+
+  walk_crosses_crease(region, sheet, fold, is_cut, root, max(to - 1, 0), to)
+  if to > 0 {
+    walk_goes_around(region, sheet, fold, is_cut, root, to - 1)
+    regions.walks_join(
+      sheet,
+      under(fold, root, 0),
+      under(fold, root, to - 1),
+      under(fold, root, to),
+    )
+  }
+}
+
+proof fn copy_is_connected(
+  region: Cells,
+  sheet: Sheet,
+  fold: Fold,
+  is_cut: Bool,
+  root: Int,
+  a: Square,
+  b: Square,
+) {
+  require are_regions(region, sheet, fold, is_cut), is_rooted(region, sheet, fold, root)
+  require has(region, over(fold, a)), is_in_copy(region, fold, copy_at(region, fold, a), b)
+  claim are_connected(sheet, a, b)
+
+  (root_a, root_b) = (under(fold, root, eighth_of(a)), under(fold, root, eighth_of(b)))
+  if reaches_slope(region) and reaches_crease(region, fold) {
+    walk_goes_around(region, sheet, fold, is_cut, root, eighth_of(a))
+    walk_goes_around(region, sheet, fold, is_cut, root, eighth_of(b))
+    regions.connected_through(sheet, under(fold, root, 0), root_a, root_b)
+  } else if eighth_of(a) != eighth_of(b) {
+    walk_crosses_crease(region, sheet, fold, is_cut, root, eighth_of(a), eighth_of(b))
+  }
+
+  square_opens_again(fold, a)
+  square_opens_again(fold, b)
+  regions.walks_join(sheet, root_a, root_b, b)
+  regions.connected_through(sheet, root_a, a, b)
+}
+
+proof fn first_region_opens(region: Cells, cells: Cells, sheet: Sheet, fold: Fold, is_cut: Bool) {
+  require cells != 0, is_first_region(region, cells), are_regions(cells, sheet, fold, is_cut)
+  claim are_regions(region, sheet, fold, is_cut)
+  claim opens_into_copies(region, sheet, fold)
+
+  unfold is_first_region(region, cells)
+  prove is_subset(region, whole_wedge)
+  prove every cell in 0..64 {
+    if has(region, cell) { has(cells, cell) }
+  } by {
+    sets_have(region, cells, cell)
+  }
+
+  prove every a in 0..area {
+    every b in 0..area {
+      if has(region, over(fold, a)) and are_joined(sheet, a, b) { has(region, over(fold, b)) }
+    }
+  } by {
+    step_stays_in_region(region, cells, fold, a, b)
+  }
+
+  prove are_regions(region, sheet, fold, is_cut)
+  root = lowest(cells)
+  sets_have(cells, whole_wedge, root)
+  edges_have(fold, root)
+  prove every steps: Steps {
+    if region == spread(cells, steps.count) { is_rooted(region, sheet, fold, root) }
+  } by {
+    prove every cell in 0..64 {
+      every eighth in 0..8 {
+        if is_cell(cell) and has(region, cell) {
+          are_connected(sheet, under(fold, root, eighth), under(fold, cell, eighth))
+        }
+      }
+    } by {
+      spread_opens(cells, sheet, fold, is_cut, eighth, cell, steps.count)
+    }
+  }
+
+  prove is_rooted(region, sheet, fold, root)
+  prove every a in 0..area {
+    every b in 0..area {
+      if has(region, over(fold, a)) {
+        are_connected(sheet, a, b) == is_in_copy(region, fold, copy_at(region, fold, a), b)
+      }
+    }
+  } by {
+    if is_in_copy(region, fold, copy_at(region, fold, a), b) {
+      copy_is_connected(region, sheet, fold, is_cut, root, a, b)
+    }
+
+    prove every steps: Steps {
+      if is_within(sheet, a, b, steps.count) {
+        is_in_copy(region, fold, copy_at(region, fold, a), b)
+      }
+    } by {
+      walk_stays_in_copy(region, sheet, fold, is_cut, a, b, steps.count)
+    }
+  }
+}
+
+// This sheet has paper under just these cells.
+spec fn is_paper_of(paper: Cells, sheet: Sheet, fold: Fold) -> Bool {
+  is_subset(paper, whole_wedge)
+    and every square in 0..area { sheet.cut[square] != has(paper, over(fold, square)) }
+}
+
+proof fn sketch_is_paper(sketch: Sketch, wedge: Wedge, fold: Fold) {
+  require sketch.is_of(wedge)
+  claim is_paper_of(sketch.paper, unfold(wedge, fold), fold)
+
+  prove every square in 0..area {
+    unfold(wedge, fold).cut[square] != has(sketch.paper, over(fold, square))
+  } by {
+    unfold over(fold, square)
+    cell = cell_over(fold, square % width, square / width)
+    prove has(sketch.paper, cell.row * side + cell.column) != wedge.snipped.has(cell)
+  }
+}
+
+proof fn one_copy_is_one_piece(region: Cells, paper: Cells, sheet: Sheet, fold: Fold) {
+  require is_paper_of(paper, sheet, fold), is_first_region(region, paper)
+  claim all_paper_is_connected(sheet)
+    == (region == paper and reaches_crease(paper, fold) and reaches_slope(paper))
+
+  if paper == 0 {
+    prove every square in 0..area { sheet.cut[square] } by {
+      sets_have(paper, paper, over(fold, square))
+    }
+
+    return
+  }
+
+  first_region_opens(region, paper, sheet, fold, false)
+  cell = lowest(region)
+  sets_have(region, paper, cell)
+  sets_have(paper, whole_wedge, cell)
+  edges_have(fold, cell)
+  cell_folds_back(fold, cell, 0)
+  here = under(fold, cell, 0)
+  prove not sheet.cut[here]
+  if region != paper {
+    // Another region's paper is a separate piece.
+    other = lowest(paper & ~region)
+    sets_have(paper, region, other)
+    sets_have(paper, whole_wedge, other)
+    edges_have(fold, other)
+    cell_folds_back(fold, other, 0)
+    prove not sheet.cut[under(fold, other, 0)]
+      and not are_connected(sheet, here, under(fold, other, 0))
+  } else if not (reaches_crease(paper, fold) and reaches_slope(paper)) {
+    // So is another copy, on the far side of the sheet.
+    cell_folds_back(fold, cell, 4)
+    prove not sheet.cut[under(fold, cell, 4)]
+      and not are_connected(sheet, here, under(fold, cell, 4))
+  }
+}
