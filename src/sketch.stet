@@ -6,7 +6,7 @@ import ./score { kind_of }
 import ./sheet { Fold, Sheet, Square, area, cell_over, unfold, width }
 import ./wedge { Cell, Wedge, all_cells, side }
 
-part proofs/cells, proofs/eighths, proofs/copies
+part proofs/cells, proofs/eighths, proofs/copies, proofs/sizes
 
 // A set of cells, with a bit for each, row by row.
 pub type Cells = u64
@@ -71,6 +71,14 @@ fn first_region(cells: Cells) -> Cells {
 
 // Returns the points for all the holes that one region of the wedge opens into.
 fn points(region: Cells, straight_crease: Cells) -> Int {
+  proved require region != 0 and is_subset(region, whole_wedge)
+  proved require straight_crease == left_edge or straight_crease == bottom_edge
+  spec fold = if straight_crease == left_edge { Fold.left_crease } else { Fold.bottom_crease }
+  claim result == worth(region, fold)
+  claim never panics
+
+  proof ones_give_squares(region)
+  proof copy_has_its_size(region, fold, 0)
   copies = match ((region & straight_crease) != 0, (region & slope) != 0) {
     (true, true) => 1
     (true, false) | (false, true) => 4

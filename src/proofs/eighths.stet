@@ -71,8 +71,8 @@ spec fn under(fold: Fold, cell: Int, eighth: Eighth) -> Square {
 proof fn cell_folds_back(fold: Fold, cell: Int, eighth: Eighth) {
   require is_cell(cell)
   claim over(fold, under(fold, cell, eighth)) == cell
-  claim share_slope(eighth_of(under(fold, cell, eighth)), eighth)
-  claim is_on_slope(cell) or eighth_of(under(fold, cell, eighth)) == eighth
+  claim eighth_of(under(fold, cell, eighth))
+    == if is_on_slope(cell) { eighth - eighth % 2 } else { eighth }
 }
 
 proof fn square_opens_again(fold: Fold, square: Square) {
