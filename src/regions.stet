@@ -51,6 +51,8 @@ fn share_label(sheet: Sheet, edit labels: Labels, a: Square, b: Square) -> Bool 
     labels == old labels and if are_joined(sheet, a, b) { labels[a] == labels[b] }
   }
 
+  claim if result { labels.sum() < (old labels).sum() }
+
   if sheet.cut[a] != sheet.cut[b] or labels[a] == labels[b] { return false }
   proof extend_walk(sheet, labels[a], a, b)
   lower = min(labels[a], labels[b])
@@ -72,16 +74,22 @@ fn label_regions(sheet: Sheet) -> Labels {
     every b in 0..area { (result[a] == result[b]) == are_connected(sheet, a, b) }
   }
 
+  claim terminates
+  claim never panics
+
   var labels: Labels = [0; area]
   for square in 0..area { labels[square] = square }
 
   loop {
     // A label only spreads between joined squares, so it never leaves its region.
     invariant are_sound(sheet, labels)
+    decreases labels.sum()
 
+    spec total = labels.sum()
     var has_changed = false
     for square in 0..area {
       invariant has_changed or every done in 0..square { is_settled_at(sheet, labels, done) }
+      invariant labels.sum() + Int(has_changed) <= total
 
       right = square + 1
       below = square + width
@@ -135,6 +143,9 @@ pub fn find_holes(sheet: Sheet) -> List<Hole> {
     sheet.cut[hole.first]
       and hole.size == range_list(0, area).count(square => are_connected(sheet, hole.first, square))
   }
+
+  claim terminates
+  claim never panics
 
   labels = label_regions(sheet)
   var holes = List<Hole>()

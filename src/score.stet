@@ -23,6 +23,8 @@ pub fn score(sheet: Sheet) -> Int {
       + 5 * find_holes(sheet).count(hole => 3 <= hole.size <= 5)
       + 13 * find_holes(sheet).count(hole => 6 <= hole.size <= 9)
       + 3 * find_holes(sheet).count(hole => hole.size >= 10)
+  claim terminates
+  claim never panics
 
   find_holes(sheet).sum(hole => kind_of(hole.size).points)
 }

@@ -1,12 +1,14 @@
 // A wedge in one word, for looking ahead. It works out what unfolding would show, without
 // unfolding. Only the computer's search relies on it, and the game checks each snip for itself.
 import ./game { both_are_whole }
-import ./regions { HoleSize, Steps, all_paper_is_connected, are_connected, are_joined, is_within }
-import ./score { kind_of }
+import ./regions {
+  Hole, HoleSize, Steps, all_paper_is_connected, are_connected, are_joined, find_holes, is_within,
+}
+import ./score { kind_of, score }
 import ./sheet { Fold, Sheet, Square, area, cell_over, unfold, width }
 import ./wedge { Cell, Wedge, all_cells, side }
 
-part proofs/cells, proofs/eighths, proofs/copies, proofs/sizes
+part proofs/cells, proofs/eighths, proofs/copies, proofs/sizes, proofs/points
 
 // A set of cells, with a bit for each, row by row.
 pub type Cells = u64
@@ -137,8 +139,28 @@ pub fn Sketch.holds_together(self) -> Bool {
 
 // Returns how far the sheet with this fold is ahead of the other.
 pub fn Sketch.lead(self, fold: Fold) -> Int {
+  spec other = if fold is :left_crease { Fold.bottom_crease } else { Fold.left_crease }
+  claim every wedge: Wedge {
+    if @is_of(wedge) {
+      result == score(unfold(wedge, fold)) - score(unfold(wedge, other))
+    }
+  } by {
+    sketch_is_paper(self, wedge, fold)
+    sketch_is_paper(self, wedge, other)
+    worth_is_score(@paper, unfold(wedge, fold), fold)
+    worth_is_score(@paper, unfold(wedge, other), other)
+  }
+
+  claim -3 * area <= result <= 3 * area
+  claim terminates
+  claim never panics
+
   var rest = whole_wedge & ~@paper, left_lead = 0
   while rest != 0 {
+    invariant is_subset(rest, whole_wedge)
+    invariant left_lead + left_margin(rest) == left_margin(whole_wedge & ~@paper)
+    decreases rest
+
     region = first_region(rest)
     rest &= ~region
     left_lead += points(region, left_edge) - points(region, bottom_edge)

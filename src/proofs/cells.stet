@@ -50,6 +50,16 @@ proof fn sets_have(a: Cells, b: Cells, cell: Int) {
   claim if has(a, cell) { a != 0 }
 }
 
+proof fn rest_has(region: Cells, cells: Cells) {
+  require is_subset(region, cells)
+  claim every cell in 0..64 {
+    Int(has(cells, cell)) == Int(has(region, cell)) + Int(has(cells & ~region, cell))
+  } by {
+    sets_have(cells, region, cell)
+    sets_have(region, cells, cell)
+  }
+}
+
 proof fn adding_has(cells: Cells, added: Cell) {
   claim every cell in 0..64 {
     has(cells | bit(added), cell) == (has(cells, cell) or cell == added.row * side + added.column)

@@ -1,0 +1,211 @@
+// Why scoring the wedge a region at a time gives a sheet's score.
+part of sketch
+
+spec fn total_worth(cells: Cells, fold: Fold) -> Int {
+  decreases cells
+
+  if cells == 0 { return 0 }
+  worth(first_region(cells), fold) + total_worth(cells & ~first_region(cells), fold)
+}
+
+// How much more these cells earn on the sheet whose crease is on the left.
+spec fn left_margin(cells: Cells) -> Int {
+  claim if is_subset(cells, whole_wedge) { -3 * area <= result <= 3 * area } by {
+    worth_is_limited(cells, :left_crease)
+    worth_is_limited(cells, :bottom_crease)
+    squares_fit(cells)
+  }
+
+  total_worth(cells, :left_crease) - total_worth(cells, :bottom_crease)
+}
+
+// This is what `find_holes` claims of its result.
+spec fn are_holes(holes: [Hole], sheet: Sheet) -> Bool {
+  (every square in 0..area {
+    if sheet.cut[square] {
+      any hole in holes { are_connected(sheet, hole.first, square) }
+    }
+  })
+    and (every j in 0..holes.size {
+      every i in 0..j { not are_connected(sheet, holes[i].first, holes[j].first) }
+    })
+    and every hole in holes {
+      sheet.cut[hole.first]
+        and hole.size
+          == range_list(0, area).count(square => are_connected(sheet, hole.first, square))
+    }
+}
+
+spec fn points_under(cells: Cells, holes: [Hole], fold: Fold) -> Int {
+  holes.sum(hole => if has(cells, over(fold, hole.first)) { kind_of(hole.size).points } else { 0 })
+}
+
+spec fn is_before_copy(region: Cells, fold: Fold, end: Int, hole: Hole) -> Bool {
+  has(region, over(fold, hole.first)) and copy_at(region, fold, hole.first) < end
+}
+
+proof fn copy_has_a_hole(region: Cells, sheet: Sheet, fold: Fold, holes: [Hole], number: Int) {
+  require region != 0,
+    are_regions(region, sheet, fold, true),
+    opens_into_copies(region, sheet, fold)
+  require are_holes(holes, sheet), 0 <= number < copy_count(region, fold)
+  claim any hole in holes { is_in_copy(region, fold, number, hole.first) }
+
+  copy_has_its_size(region, fold, number)
+  count_range(range_list(0, area), at => is_in_copy(region, fold, number, at))
+  if range_list(0, area).find_where(at => is_in_copy(region, fold, number, at)) is some(square) {
+    prove is_in_copy(region, fold, number, square) and sheet.cut[square]
+    prove every hole in holes {
+      if are_connected(sheet, hole.first, square) { is_in_copy(region, fold, number, hole.first) }
+    } by {
+      regions.walk_reverses(sheet, hole.first, square)
+    }
+  }
+}
+
+proof fn one_hole_a_copy(region: Cells, sheet: Sheet, fold: Fold, holes: [Hole], end: Int) {
+  require region != 0,
+    are_regions(region, sheet, fold, true),
+    opens_into_copies(region, sheet, fold)
+  require are_holes(holes, sheet), 0 <= end <= copy_count(region, fold)
+  claim holes.count(hole => is_before_copy(region, fold, end, hole)) == end
+  decreases end
+
+  if end == 0 { return }
+  one_hole_a_copy(region, sheet, fold, holes, end - 1)
+  copy_has_a_hole(region, sheet, fold, holes, end - 1)
+  if holes.find_where(hole => is_in_copy(region, fold, end - 1, hole.first)) is some(at) {
+    prove every i, hole in holes { i == at or not is_in_copy(region, fold, end - 1, hole.first) }
+    count_differs_at(
+      holes,
+      at,
+      hole => is_before_copy(region, fold, end, hole),
+      hole => is_before_copy(region, fold, end - 1, hole),
+    )
+  }
+}
+
+proof fn region_earns_its_worth(region: Cells, sheet: Sheet, fold: Fold, holes: [Hole]) {
+  require region != 0,
+    are_regions(region, sheet, fold, true),
+    opens_into_copies(region, sheet, fold)
+  require are_holes(holes, sheet)
+  claim points_under(region, holes, fold) == worth(region, fold)
+
+  (copies, size) = (copy_count(region, fold), copy_size(region, fold))
+  copy_has_its_size(region, fold, 0)
+  prove every hole in holes {
+    if has(region, over(fold, hole.first)) { hole.size == size }
+  } by {
+    number = copy_at(region, fold, hole.first)
+    copy_has_its_size(region, fold, number)
+    count_same(
+      range_list(0, area),
+      at => are_connected(sheet, hole.first, at),
+      at => is_in_copy(region, fold, number, at),
+    )
+  }
+
+  one_hole_a_copy(region, sheet, fold, holes, copies)
+  like_holes_add_up(region, fold, holes, size)
+}
+
+proof fn like_holes_add_up(region: Cells, fold: Fold, holes: [Hole], size: HoleSize) {
+  require every hole in holes {
+    if has(region, over(fold, hole.first)) { hole.size == size }
+  }
+
+  claim points_under(region, holes, fold)
+    == kind_of(size).points
+      * holes.count(hole => is_before_copy(region, fold, copy_count(region, fold), hole))
+
+  if holes.size > 0 {
+    like_holes_add_up(region, fold, holes[..holes.size - 1], size)
+  }
+}
+
+proof fn other_regions_remain(region: Cells, cells: Cells, sheet: Sheet, fold: Fold) {
+  require are_regions(region, sheet, fold, true), are_regions(cells, sheet, fold, true)
+  require is_subset(region, cells)
+  claim are_regions(cells & ~region, sheet, fold, true)
+
+  rest_has(region, cells)
+  prove is_subset(cells & ~region, whole_wedge)
+  prove every a in 0..area {
+    every b in 0..area {
+      if are_joined(sheet, a, b) and has(region, over(fold, b)) { has(region, over(fold, a)) }
+    }
+  } by {
+    prove are_joined(sheet, b, a)
+  }
+}
+
+proof fn regions_earn_their_worth(cells: Cells, sheet: Sheet, fold: Fold, holes: [Hole]) {
+  require are_regions(cells, sheet, fold, true), are_holes(holes, sheet)
+  claim points_under(cells, holes, fold) == total_worth(cells, fold)
+  decreases cells
+
+  if cells == 0 {
+    nothing_has()
+    return
+  }
+
+  region = first_region(cells)
+  rest = cells & ~region
+  prove points_under(cells, holes, fold)
+      == points_under(region, holes, fold) + points_under(rest, holes, fold) by {
+    rest_has(region, cells)
+  }
+
+  first_region_opens(region, cells, sheet, fold, true)
+  region_earns_its_worth(region, sheet, fold, holes)
+  other_regions_remain(region, cells, sheet, fold)
+  regions_earn_their_worth(rest, sheet, fold, holes)
+}
+
+proof fn worth_is_score(paper: Cells, sheet: Sheet, fold: Fold) {
+  require is_paper_of(paper, sheet, fold)
+  claim score(sheet) == total_worth(whole_wedge & ~paper, fold)
+
+  snipped = whole_wedge & ~paper
+  prove every square in 0..area { has(snipped, over(fold, square)) == sheet.cut[square] } by {
+    sets_have(whole_wedge, paper, over(fold, square))
+    edges_have(fold, over(fold, square))
+  }
+
+  holes = find_holes(sheet)
+  prove score(sheet) == holes.sum(hole => kind_of(hole.size).points)
+  prove score(sheet) == points_under(snipped, holes, fold)
+  regions_earn_their_worth(snipped, sheet, fold, holes)
+}
+
+// No hole earns more than 3 points a square.
+proof fn worth_is_limited(cells: Cells, fold: Fold) {
+  require is_subset(cells, whole_wedge)
+  claim 0 <= total_worth(cells, fold) <= 3 * squares_under(cells)
+  decreases cells
+
+  if cells == 0 { return }
+  region = first_region(cells)
+  squares_split(region, cells)
+  prove 0 <= worth(region, fold) <= 3 * squares_under(region) by {
+    copy_has_its_size(region, fold, 0)
+  }
+
+  worth_is_limited(cells & ~region, fold)
+}
+
+proof fn squares_split(region: Cells, cells: Cells) {
+  require is_subset(region, cells)
+  claim squares_under(cells) == squares_under(region) + squares_under(cells & ~region)
+
+  rest_has(region, cells)
+}
+
+proof fn squares_fit(cells: Cells) {
+  require is_subset(cells, whole_wedge)
+  claim squares_under(cells) <= area
+
+  squares_split(cells, whole_wedge)
+  ones_give_squares(whole_wedge)
+}
