@@ -8,6 +8,9 @@ import ./wedge { Cell, Wedge, all_cells }
 pub const snips_each = 7
 pub const opening_snips = 3
 
+// No game comes near this. It tells the proofs that there's always room to list another snip.
+pub const max_snips = 1000
+
 pub type Turns = Int where 0 <= it <= 2 * snips_each
 
 pub table Player | fold: Fold {
@@ -83,9 +86,11 @@ pub type Game {
 }
   // Neither snowflake is ever broken apart.
   claim both_are_whole(@wedge)
+  claim @wedge.snipped.size + @turns_left <= max_snips
 
 // Starts from this wedge, unless it's broken or gives somebody a lead.
 pub fn Game.start(take wedge: Wedge, first: Player) -> Game? {
+  proved require wedge.snipped.size + 2 * snips_each <= max_snips
   claim (result is not none)
     == (both_are_whole(wedge) and Player.human.score(wedge) == Player.computer.score(wedge))
   claim if result is some(game) {

@@ -16,15 +16,11 @@ pub type Cells = u64
 pub fn bit(cell: Cell) -> Cells { u64(1) << (cell.row * side + cell.column) }
 
 fn cells_of(cells: [Cell]) -> Cells {
-  claim every cell: Cell {
-    has(result, cell.row * side + cell.column) == cells.has(cell)
-  }
+  claim every cell: Cell { has_cell(result, cell) == cells.has(cell) }
 
   var set: Cells = 0
   for at, cell in cells {
-    invariant every other: Cell {
-      has(set, other.row * side + other.column) == cells[..at].has(other)
-    }
+    invariant every other: Cell { has_cell(set, other) == cells[..at].has(other) }
 
     proof adding_has(set, cell)
     set |= bit(cell)
@@ -95,16 +91,13 @@ fn points(region: Cells, straight_crease: Cells) -> Int {
 pub data Sketch { paper: Cells }
 
 pub spec fn Sketch.is_of(self, wedge: Wedge) -> Bool {
-  is_subset(@paper, whole_wedge) and every cell: Cell {
-    has(@paper, cell.row * side + cell.column) != wedge.snipped.has(cell)
-  }
+  is_subset(@paper, whole_wedge)
+    and every cell: Cell { has_cell(@paper, cell) != wedge.snipped.has(cell) }
 }
 
 pub fn Sketch.of(wedge: Wedge) -> Sketch {
   claim result.is_of(wedge) by {
-    prove every cell: Cell {
-      has(result.paper, cell.row * side + cell.column) != wedge.snipped.has(cell)
-    } by {
+    prove every cell: Cell { has_cell(result.paper, cell) != wedge.snipped.has(cell) } by {
       sets_have(whole_wedge, cells_of(wedge.snipped), cell.row * side + cell.column)
       edges_have(:left_crease, cell.row * side + cell.column)
     }

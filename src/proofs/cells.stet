@@ -120,3 +120,37 @@ proof fn spreading_stops(cells: Cells, steps: Steps) {
   require grow(spread(cells, steps.count), cells) == spread(cells, steps.count)
   claim is_first_region(spread(cells, steps.count), cells)
 }
+
+// The rest are for the search, whose proofs name a cell by its row and column.
+pub spec fn has_cell(cells: Cells, cell: Cell) -> Bool { has(cells, cell.row * side + cell.column) }
+
+pub spec fn is_in_wedge(cells: Cells) -> Bool { is_subset(cells, whole_wedge) }
+
+pub spec fn first_cell(cells: Cells) -> Cell {
+  opaque
+
+  require cells != 0, is_in_wedge(cells)
+  claim has_cell(cells, result) and bit(result) == first_of(cells)
+
+  sets_have(cells, whole_wedge, lowest(cells))
+  edges_have(:left_crease, lowest(cells))
+  first_is_lowest(cells)
+  Cell { row: lowest(cells) / side, column: lowest(cells) % side }
+}
+
+proof fn first_is_lowest(cells: Cells) {
+  require cells != 0
+  claim first_of(cells) == u64(1) << lowest(cells)
+}
+
+pub proof fn snipping_has(cells: Cells, snipped: Cell) {
+  require is_in_wedge(cells)
+  claim is_in_wedge(cells & ~bit(snipped))
+  claim every cell: Cell {
+    has_cell(cells & ~bit(snipped), cell) == (has_cell(cells, cell) and cell != snipped)
+  } by {
+    sets_have(cells, bit(snipped), cell.row * side + cell.column)
+    adding_has(0, snipped)
+    nothing_has()
+  }
+}

@@ -309,7 +309,7 @@ proof fn sketch_is_paper(sketch: Sketch, wedge: Wedge, fold: Fold) {
   } by {
     unfold over(fold, square)
     cell = cell_over(fold, square % width, square / width)
-    prove has(sketch.paper, cell.row * side + cell.column) != wedge.snipped.has(cell)
+    prove has_cell(sketch.paper, cell) != wedge.snipped.has(cell)
   }
 }
 
