@@ -1,6 +1,6 @@
 // A game as a conversation: it takes the lines that the player types, and returns what to print.
 import random
-import ./computer { Level }
+import ./computer { Level, is_best_snip }
 import ./game { Game, Player, can_snip, snips_each }
 import ./score { Kind }
 import ./view
@@ -53,8 +53,8 @@ fn parse(line: Str) -> Command? {
 }
 
 // The computer's turn came on this wedge, and `after` is the game once it's done. It makes exactly
-// one allowed snip, or none if the game is over.
-spec fn computer_has_played(wedge: Wedge, turns_left: Int, after: Game) -> Bool {
+// one allowed snip, a best one for its level, or none if the game is over.
+spec fn computer_has_played(wedge: Wedge, turns_left: Int, level: Level, after: Game) -> Bool {
   if turns_left == 0 or every cell: Cell { not can_snip(wedge, cell) } {
     return after.wedge == wedge and after.turns_left == turns_left
   }
@@ -63,6 +63,7 @@ spec fn computer_has_played(wedge: Wedge, turns_left: Int, after: Game) -> Bool 
     and after.wedge.snipped == wedge.snipped + [cell]
     and after.turns_left == turns_left - 1
     and can_snip(wedge, cell)
+    and is_best_snip(cell, wedge, :computer, min(level.depth, turns_left))
 }
 
 pub type Session { game: Game, level: Level, rng: random.Rng, has_quit: Bool = false }
@@ -84,7 +85,7 @@ pub fn Session.open(edit self) -> Text {
   claim @game.to_move == :human or @game.is_over()
   claim match old @game.to_move {
     :human => identical(self, old self)
-    :computer => computer_has_played(old @game.wedge, old @game.turns_left, @game)
+    :computer => computer_has_played(old @game.wedge, old @game.turns_left, @level, @game)
   }
 
   claim @has_quit == old @has_quit
@@ -103,7 +104,12 @@ pub fn Session.respond(edit self, line: Str) -> Text {
     some(:snip(cell)) if old @game.turns_left > 0 and can_snip(old @game.wedge, cell) => @has_quit
         == old @has_quit
       and if old @game.to_move == :human {
-        computer_has_played((old @game.wedge).without(cell), old @game.turns_left - 1, @game)
+        computer_has_played(
+          (old @game.wedge).without(cell),
+          old @game.turns_left - 1,
+          @level,
+          @game,
+        )
       }
     some(:quit) => identical(self, Session { ..old self, has_quit: true })
     else => identical(self, old self)
@@ -136,7 +142,12 @@ fn Session.snip(edit self, cell: Cell) -> Text {
   claim if old @game.turns_left > 0 and can_snip(old @game.wedge, cell) {
     @has_quit == old @has_quit
       and if old @game.to_move == :human {
-        computer_has_played((old @game.wedge).without(cell), old @game.turns_left - 1, @game)
+        computer_has_played(
+          (old @game.wedge).without(cell),
+          old @game.turns_left - 1,
+          @level,
+          @game,
+        )
       }
   } else {
     identical(self, old self)
@@ -153,9 +164,19 @@ fn Session.preview(self, cell: Cell) -> Text {
   "If you snip {cell.name()}:\n{view.effects(@game.wedge, trial.wedge)}"
 }
 
-fn Session.hint(self) -> Text {
+fn Session.suggestion(self) -> Cell? {
+  claim match result {
+    some(cell) => can_snip(@game.wedge, cell)
+      and is_best_snip(cell, @game.wedge, @game.to_move, min(4, @game.turns_left))
+    none => @game.is_over()
+  }
+
   var rng = copy @rng  // Asking for a hint mustn't change how the computer plays.
-  cell = computer.choose(@game, :hard, edit rng) else return "The game is over."
+  computer.choose(@game, :hard, edit rng)
+}
+
+fn Session.hint(self) -> Text {
+  cell = @suggestion() else return "The game is over."
   "{cell.name()} looks good. {@preview(cell)}"
 }
 
@@ -164,7 +185,7 @@ fn Session.play_on(edit self) -> Text {
   claim @game.to_move == :human or @game.is_over()
   claim match old @game.to_move {
     :human => identical(self, old self)
-    :computer => computer_has_played(old @game.wedge, old @game.turns_left, @game)
+    :computer => computer_has_played(old @game.wedge, old @game.turns_left, @level, @game)
   }
 
   var report = ""
