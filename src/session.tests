@@ -1,4 +1,4 @@
-import ./helpers { cell, game_after }
+import ./helpers { cell, game_after, snipped }
 import ./wedge { all_cells }
 
 // This game starts with e8, a3 and d6 snipped.
@@ -83,6 +83,21 @@ test "a whole game has seven snips each, and fits in 80 columns" (seed: u32, fir
   expect transcript.count("You snip ") == 7 and transcript.count("The computer snips ") == 7
   expect transcript.ends_with(view.ending(session.game))
   expect transcript.lines().all(line => line.char_count() <= 80)
+}
+
+test "a game that runs out of snips ends early, and unfolds" (
+  seed: u32,
+  first: Player,
+  level: Level,
+) {
+  kept = snipped("a8 a7 b8 b7 b6 c7 c6 c5 d6 d5 d4 e5").snipped
+  wedge = Wedge { snipped: all_cells().filter(cell => not kept.has(cell)) }
+  game = Game.start(wedge, first) else panic("this wedge is whole, and its own mirror image")
+  var session = Session { game, level, rng: random.new(seed) }, rng = random.new(seed)
+  var reply = session.open()
+  while rng.choice(session.game.choices()) is some(cell) { reply = session.respond(cell.name()) }
+  expect session.is_finished() and session.game.turns_left == 10
+  expect reply.ends_with(view.ending(session.game))
 }
 
 test "any line gets an answer" (line: Text) {
