@@ -83,12 +83,6 @@ fn forecast(sketch: Sketch, player: Player, depth: Int, low: Int, high: Int) -> 
       (lead >= goal) == sketch_secures(sketch, player, depth, goal, tried)
     }
 
-    prove every goal in floor + 1..=high {
-      if lead >= goal { sketch_can_secure(sketch, player, depth, goal) }
-    } by {
-      prove sketch_secures(sketch, player, depth, goal, tried)
-    }
-
     best = max(best else lead, lead)
     floor = max(floor, lead)
   }
@@ -140,8 +134,6 @@ pub fn choose(game: Game, level: Level, edit rng: random.Rng) -> Cell? {
   prove every cell in choices { rating(game, cell, level).0 <= rating(game, best, level).0 }
   prove every cell: Cell {
     if can_snip(game.wedge, cell) { rating(game, cell, level).0 <= rating(game, best, level).0 }
-  } by {
-    prove choices.has(cell)
   }
 
   best

@@ -19,13 +19,7 @@ fn cells_of(cells: [Cell]) -> Cells {
   claim every cell: Cell { has_cell(result, cell) == cells.has(cell) }
 
   var set: Cells = 0
-  for at, cell in cells {
-    invariant every other: Cell { has_cell(set, other) == cells[..at].has(other) }
-
-    proof adding_has(set, cell)
-    set |= bit(cell)
-  }
-
+  for cell in cells { set |= bit(cell) }
   set
 }
 
@@ -52,14 +46,10 @@ fn first_region(cells: Cells) -> Cells {
   spec var steps = 0
   loop {
     invariant steps >= 0 and region == spread(cells, steps)
-    invariant is_subset(region, cells) and region <= cells
     decreases cells - region
 
     grown = grow(region, cells)
-    if grown == region {
-      proof spreading_stops(cells, Steps { count: steps })
-      return region
-    }
+    if grown == region { return region }
 
     proof growing_adds(region, cells)
     region = grown
@@ -96,12 +86,7 @@ pub spec fn Sketch.is_of(self, wedge: Wedge) -> Bool {
 }
 
 pub fn Sketch.of(wedge: Wedge) -> Sketch {
-  claim result.is_of(wedge) by {
-    prove every cell: Cell { has_cell(result.paper, cell) != wedge.snipped.has(cell) } by {
-      sets_have(whole_wedge, cells_of(wedge.snipped), cell.row * side + cell.column)
-      edges_have(:left_crease, cell.row * side + cell.column)
-    }
-  }
+  claim result.is_of(wedge)
 
   Sketch { paper: whole_wedge & ~cells_of(wedge.snipped) }
 }
@@ -113,15 +98,13 @@ pub fn Sketch.holds_together(self) -> Bool {
   claim every wedge: Wedge {
     if @is_of(wedge) { result == both_are_whole(wedge) }
   } by {
+    region = first_region(@paper)
     sketch_is_paper(self, wedge, :left_crease)
+    one_copy_is_one_piece(region, @paper, unfold(wedge, :left_crease), :left_crease)
+
+    // The same goes for the other sheet.
     sketch_is_paper(self, wedge, :bottom_crease)
-    one_copy_is_one_piece(first_region(@paper), @paper, unfold(wedge, :left_crease), :left_crease)
-    one_copy_is_one_piece(
-      first_region(@paper),
-      @paper,
-      unfold(wedge, :bottom_crease),
-      :bottom_crease,
-    )
+    one_copy_is_one_piece(region, @paper, unfold(wedge, :bottom_crease), :bottom_crease)
   }
 
   (@paper & left_edge) != 0
@@ -139,8 +122,10 @@ pub fn Sketch.lead(self, fold: Fold) -> Int {
     }
   } by {
     sketch_is_paper(self, wedge, fold)
+    worth_is_score(@paper, unfold(wedge, fold), fold)  // The loop adds up each region's worth.
+
+    // The same goes for the other sheet.
     sketch_is_paper(self, wedge, other)
-    worth_is_score(@paper, unfold(wedge, fold), fold)
     worth_is_score(@paper, unfold(wedge, other), other)
   }
 

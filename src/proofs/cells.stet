@@ -54,15 +54,6 @@ proof fn rest_has(region: Cells, cells: Cells) {
   require is_subset(region, cells)
   claim every cell in 0..64 {
     Int(has(cells, cell)) == Int(has(region, cell)) + Int(has(cells & ~region, cell))
-  } by {
-    sets_have(cells, region, cell)
-    sets_have(region, cells, cell)
-  }
-}
-
-proof fn adding_has(cells: Cells, added: Cell) {
-  claim every cell in 0..64 {
-    has(cells | bit(added), cell) == (has(cells, cell) or cell == added.row * side + added.column)
   }
 }
 
@@ -116,11 +107,6 @@ spec fn is_first_region(region: Cells, cells: Cells) -> Bool {
   grow(region, cells) == region and any steps: Steps { region == spread(cells, steps.count) }
 }
 
-proof fn spreading_stops(cells: Cells, steps: Steps) {
-  require grow(spread(cells, steps.count), cells) == spread(cells, steps.count)
-  claim is_first_region(spread(cells, steps.count), cells)
-}
-
 // The rest are for the search, whose proofs name a cell by its row and column.
 pub spec fn has_cell(cells: Cells, cell: Cell) -> Bool { has(cells, cell.row * side + cell.column) }
 
@@ -148,9 +134,5 @@ pub proof fn snipping_has(cells: Cells, snipped: Cell) {
   claim is_in_wedge(cells & ~bit(snipped))
   claim every cell: Cell {
     has_cell(cells & ~bit(snipped), cell) == (has_cell(cells, cell) and cell != snipped)
-  } by {
-    sets_have(cells, bit(snipped), cell.row * side + cell.column)
-    adding_has(0, snipped)
-    nothing_has()
   }
 }

@@ -68,9 +68,6 @@ proof fn same_snips(sketch: Sketch, wedge: Wedge, cell: Cell) {
   require sketch.is_of(wedge), wedge.snipped.size < max_snips
   claim sketch.without(bit(cell)).is_of(wedge.without(cell))
   claim allows(sketch, cell) == can_snip(wedge, cell)
-
-  snipping_has(sketch.paper, cell)
-  prove sketch.without(bit(cell)).is_of(wedge.without(cell))
 }
 
 proof fn same_leads(sketch: Sketch, wedge: Wedge, player: Player, depth: Int, lead: Int) {

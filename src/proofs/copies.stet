@@ -67,10 +67,6 @@ proof fn cell_reaches(region: Cells, fold: Fold, cell: Int) {
   require is_cell(cell), has(region, cell)
   claim if is_on_slope(cell) { reaches_slope(region) }
   claim if is_on_crease(fold, cell) { reaches_crease(region, fold) }
-
-  edges_have(fold, cell)
-  sets_have(region, slope, cell)
-  sets_have(region, crease_of(fold), cell)
 }
 
 proof fn walk_stays_in_copy(
@@ -117,7 +113,6 @@ proof fn spread_opens(
   start = under(fold, lowest(cells), eighth)
   if steps <= 0 {
     first_has(cells, cell)
-    regions.walk_of(sheet, start, start, Steps { count: 0 })
     return
   }
 
@@ -176,6 +171,8 @@ proof fn walk_crosses_crease(
   }
 
   regions.walk_reverses(sheet, under(fold, root, b), under(fold, bridge, b))
+
+  // The walk goes out to the crease in one eighth, and comes back in the other.
   regions.walks_join(sheet, under(fold, root, a), under(fold, bridge, b), under(fold, root, b))
 }
 
@@ -194,15 +191,7 @@ proof fn walk_goes_around(
   decreases to
 
   walk_crosses_crease(region, sheet, fold, is_cut, root, max(to - 1, 0), to)
-  if to > 0 {
-    walk_goes_around(region, sheet, fold, is_cut, root, to - 1)
-    regions.walks_join(
-      sheet,
-      under(fold, root, 0),
-      under(fold, root, to - 1),
-      under(fold, root, to),
-    )
-  }
+  if to > 0 { walk_goes_around(region, sheet, fold, is_cut, root, to - 1) }
 }
 
 proof fn copy_is_connected(
@@ -228,22 +217,21 @@ proof fn copy_is_connected(
   }
 
   square_opens_again(fold, a)
-  square_opens_again(fold, b)
   regions.walks_join(sheet, root_a, root_b, b)
+
+  // So both squares can be reached from the root in a's eighth.
   regions.connected_through(sheet, root_a, a, b)
 }
 
+// This is the lemma that both of the sketch's answers rest on.
 proof fn first_region_opens(region: Cells, cells: Cells, sheet: Sheet, fold: Fold, is_cut: Bool) {
   require cells != 0, is_first_region(region, cells), are_regions(cells, sheet, fold, is_cut)
   claim are_regions(region, sheet, fold, is_cut)
   claim opens_into_copies(region, sheet, fold)
 
-  unfold is_first_region(region, cells)
   prove is_subset(region, whole_wedge)
   prove every cell in 0..64 {
     if has(region, cell) { has(cells, cell) }
-  } by {
-    sets_have(region, cells, cell)
   }
 
   prove every a in 0..area {
@@ -254,7 +242,6 @@ proof fn first_region_opens(region: Cells, cells: Cells, sheet: Sheet, fold: Fol
     step_stays_in_region(region, cells, fold, a, b)
   }
 
-  prove are_regions(region, sheet, fold, is_cut)
   root = lowest(cells)
   sets_have(cells, whole_wedge, root)
   edges_have(fold, root)
@@ -272,7 +259,6 @@ proof fn first_region_opens(region: Cells, cells: Cells, sheet: Sheet, fold: Fol
     }
   }
 
-  prove is_rooted(region, sheet, fold, root)
   prove every a in 0..area {
     every b in 0..area {
       if has(region, over(fold, a)) {
@@ -303,14 +289,6 @@ spec fn is_paper_of(paper: Cells, sheet: Sheet, fold: Fold) -> Bool {
 proof fn sketch_is_paper(sketch: Sketch, wedge: Wedge, fold: Fold) {
   require sketch.is_of(wedge)
   claim is_paper_of(sketch.paper, unfold(wedge, fold), fold)
-
-  prove every square in 0..area {
-    unfold(wedge, fold).cut[square] != has(sketch.paper, over(fold, square))
-  } by {
-    unfold over(fold, square)
-    cell = cell_over(fold, square % width, square / width)
-    prove has_cell(sketch.paper, cell) != wedge.snipped.has(cell)
-  }
 }
 
 proof fn one_copy_is_one_piece(region: Cells, paper: Cells, sheet: Sheet, fold: Fold) {
@@ -318,31 +296,24 @@ proof fn one_copy_is_one_piece(region: Cells, paper: Cells, sheet: Sheet, fold: 
   claim all_paper_is_connected(sheet)
     == (region == paper and reaches_crease(paper, fold) and reaches_slope(paper))
 
-  if paper == 0 {
-    prove every square in 0..area { sheet.cut[square] } by {
-      sets_have(paper, paper, over(fold, square))
-    }
-
-    return
-  }
+  if paper == 0 { return }
 
   first_region_opens(region, paper, sheet, fold, false)
   cell = lowest(region)
   sets_have(region, paper, cell)
-  sets_have(paper, whole_wedge, cell)
   edges_have(fold, cell)
   cell_folds_back(fold, cell, 0)
   here = under(fold, cell, 0)
   prove not sheet.cut[here]
   if region != paper {
-    // Another region's paper is a separate piece.
     other = lowest(paper & ~region)
     sets_have(paper, region, other)
     sets_have(paper, whole_wedge, other)
     edges_have(fold, other)
     cell_folds_back(fold, other, 0)
-    prove not sheet.cut[under(fold, other, 0)]
-      and not are_connected(sheet, here, under(fold, other, 0))
+
+    // Another region's paper is a separate piece.
+    prove not are_connected(sheet, here, under(fold, other, 0))
   } else if not (reaches_crease(paper, fold) and reaches_slope(paper)) {
     // So is another copy, on the far side of the sheet.
     cell_folds_back(fold, cell, 4)

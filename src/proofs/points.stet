@@ -54,7 +54,6 @@ proof fn copy_has_a_hole(region: Cells, sheet: Sheet, fold: Fold, holes: [Hole],
   copy_has_its_size(region, fold, number)
   count_range(range_list(0, area), at => is_in_copy(region, fold, number, at))
   if range_list(0, area).find_where(at => is_in_copy(region, fold, number, at)) is some(square) {
-    prove is_in_copy(region, fold, number, square) and sheet.cut[square]
     prove every hole in holes {
       if are_connected(sheet, hole.first, square) { is_in_copy(region, fold, number, hole.first) }
     } by {
@@ -99,11 +98,6 @@ proof fn region_earns_its_worth(region: Cells, sheet: Sheet, fold: Fold, holes: 
   } by {
     number = copy_at(region, fold, hole.first)
     copy_has_its_size(region, fold, number)
-    count_same(
-      range_list(0, area),
-      at => are_connected(sheet, hole.first, at),
-      at => is_in_copy(region, fold, number, at),
-    )
   }
 
   one_hole_a_copy(region, sheet, fold, holes, copies)
@@ -130,13 +124,10 @@ proof fn other_regions_remain(region: Cells, cells: Cells, sheet: Sheet, fold: F
   claim are_regions(cells & ~region, sheet, fold, true)
 
   rest_has(region, cells)
-  prove is_subset(cells & ~region, whole_wedge)
   prove every a in 0..area {
     every b in 0..area {
       if are_joined(sheet, a, b) and has(region, over(fold, b)) { has(region, over(fold, a)) }
     }
-  } by {
-    prove are_joined(sheet, b, a)
   }
 }
 
@@ -145,10 +136,7 @@ proof fn regions_earn_their_worth(cells: Cells, sheet: Sheet, fold: Fold, holes:
   claim points_under(cells, holes, fold) == total_worth(cells, fold)
   decreases cells
 
-  if cells == 0 {
-    nothing_has()
-    return
-  }
+  if cells == 0 { return }
 
   region = first_region(cells)
   rest = cells & ~region
@@ -168,13 +156,9 @@ proof fn worth_is_score(paper: Cells, sheet: Sheet, fold: Fold) {
   claim score(sheet) == total_worth(whole_wedge & ~paper, fold)
 
   snipped = whole_wedge & ~paper
-  prove every square in 0..area { has(snipped, over(fold, square)) == sheet.cut[square] } by {
-    sets_have(whole_wedge, paper, over(fold, square))
-    edges_have(fold, over(fold, square))
-  }
+  prove every square in 0..area { has(snipped, over(fold, square)) == sheet.cut[square] }
 
   holes = find_holes(sheet)
-  prove score(sheet) == holes.sum(hole => kind_of(hole.size).points)
   prove score(sheet) == points_under(snipped, holes, fold)
   regions_earn_their_worth(snipped, sheet, fold, holes)
 }
@@ -188,9 +172,7 @@ proof fn worth_is_limited(cells: Cells, fold: Fold) {
   if cells == 0 { return }
   region = first_region(cells)
   squares_split(region, cells)
-  prove 0 <= worth(region, fold) <= 3 * squares_under(region) by {
-    copy_has_its_size(region, fold, 0)
-  }
+  prove 0 <= worth(region, fold) <= 3 * squares_under(region)
 
   worth_is_limited(cells & ~region, fold)
 }
@@ -198,14 +180,9 @@ proof fn worth_is_limited(cells: Cells, fold: Fold) {
 proof fn squares_split(region: Cells, cells: Cells) {
   require is_subset(region, cells)
   claim squares_under(cells) == squares_under(region) + squares_under(cells & ~region)
-
-  rest_has(region, cells)
 }
 
 proof fn squares_fit(cells: Cells) {
   require is_subset(cells, whole_wedge)
   claim squares_under(cells) <= area
-
-  squares_split(cells, whole_wedge)
-  ones_give_squares(whole_wedge)
 }

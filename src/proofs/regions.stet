@@ -1,7 +1,7 @@
 // Lemmas about walks across a sheet.
 part of regions
 
-pub proof fn walk_of(sheet: Sheet, from: Square, to: Square, steps: Steps) {
+proof fn walk_of(sheet: Sheet, from: Square, to: Square, steps: Steps) {
   require is_within(sheet, from, to, steps.count)
   claim are_connected(sheet, from, to)
 }
@@ -81,7 +81,6 @@ pub proof fn walks_join(sheet: Sheet, from: Square, middle: Square, to: Square) 
   require are_connected(sheet, from, middle), are_connected(sheet, middle, to)
   claim are_connected(sheet, from, to)
 
-  walk_reverses(sheet, from, middle)
   connected_through(sheet, middle, from, to)
 }
 

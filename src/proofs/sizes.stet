@@ -32,23 +32,15 @@ proof fn others_have(cells: Cells) {
   claim every cell in 0..64 {
     has(cells & ~first_of(cells), cell) == (has(cells, cell) and cell != lowest(cells))
   } by {
-    sets_have(cells, first_of(cells), cell)
     first_has(cells, cell)
   }
-}
-
-proof fn nothing_has() {
-  claim every cell in 0..64 { not has(0, cell) } by { sets_have(0, 0, cell) }
 }
 
 proof fn ones_are_cells(cells: Cells) {
   claim cells.count_ones() == range_list(0, 64).count(cell => has(cells, cell))
   decreases cells
 
-  if cells == 0 {
-    nothing_has()
-    return
-  }
+  if cells == 0 { return }
 
   others = cells & ~first_of(cells)
   one_fewer(cells)
@@ -81,13 +73,6 @@ proof fn ones_give_squares(cells: Cells) {
 
   ones_are_cells(cells)
   ones_are_cells(cells & slope)
-  prove every cell in 0..64 {
-    has(cells & slope, cell) == (has(cells, cell) and is_on_slope(cell))
-  } by {
-    sets_have(cells, slope, cell)
-    sets_have(cells, whole_wedge, cell)
-    edges_have(:left_crease, cell)
-  }
 
   layers_add_up(cells, cells & slope, 64)
 }
@@ -123,11 +108,6 @@ proof fn one_square_an_eighth(region: Cells, fold: Fold, number: Int, cell: Int,
   if end == 0 { return }
   one_square_an_eighth(region, fold, number, cell, end - 1)
   cell_folds_back(fold, cell, end - 1)
-  prove every at in 0..area {
-    if over(fold, at) == cell and eighth_of(at) == end - 1 { at == under(fold, cell, end - 1) }
-  } by {
-    square_opens_again(fold, at)
-  }
 
   count_differs_at(
     range_list(0, area),
@@ -140,9 +120,6 @@ proof fn one_square_an_eighth(region: Cells, fold: Fold, number: Int, cell: Int,
 proof fn cell_is_shared_equally(region: Cells, fold: Fold, number: Int, cell: Int) {
   require is_cell(cell), has(region, cell), 0 <= number < copy_count(region, fold)
   claim copy_count(region, fold) * eighths_in_copy(region, fold, number, cell, 8) == layers(cell)
-
-  cell_reaches(region, fold, cell)
-  unfold eighths_in_copy(region, fold, number, cell, 8) 9
 }
 
 // Counts the squares of one copy that lie under these cells.
@@ -157,18 +134,10 @@ proof fn cells_are_shared_equally(cells: Cells, region: Cells, fold: Fold, numbe
   claim copy_count(region, fold) * share_of(cells, region, fold, number) == squares_under(cells)
   decreases cells
 
-  if cells == 0 {
-    nothing_has()
-    prove share_of(cells, region, fold, number) == 0
-    prove squares_under(cells) == 0
-    return
-  }
+  if cells == 0 { return }
 
   (first, others) = (lowest(cells), cells & ~first_of(cells))
   others_have(cells)
-  sets_have(cells, region, first)
-  sets_have(region, whole_wedge, first)
-  edges_have(fold, first)
   prove squares_under(cells) == squares_under(others) + layers(first) by {
     sum_differs_at(
       range_list(0, 64),
