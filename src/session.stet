@@ -69,6 +69,15 @@ spec fn computer_has_played(wedge: Wedge, turns_left: Int, level: Level, after: 
 pub type Session { game: Game, level: Level, rng: random.Rng, has_quit: Bool = false }
   claim every method { @level == old @level }
 
+// The player named this cell. An allowed snip takes just that cell, and then the computer has its
+// turn. A refused one changes nothing.
+spec fn snip_is_answered(before: Session, cell: Cell, after: Session) -> Bool {
+  game = before.game
+  if game.turns_left == 0 or not can_snip(game.wedge, cell) { return identical(after, before) }
+  after.has_quit == before.has_quit
+    and computer_has_played(game.wedge.without(cell), game.turns_left - 1, before.level, after.game)
+}
+
 pub fn Session.new(seed: u32, level: Level, first: Player) -> Session {
   claim result.level == level and result.game.to_move == first and not result.has_quit
   claim result.game.turns_left == 14
@@ -98,19 +107,10 @@ pub fn Session.respond(edit self, line: Str) -> Text {
   // The player never gets to snip in the computer's turn.
   claim if old @game.to_move == :human { @game.to_move == :human or @game.is_over() }
 
-  // An allowed snip takes the cell that's named, and then the computer has its turn. Quitting only
-  // quits. Any other line changes nothing, not even the chance that settles the computer's ties.
+  // Quitting only quits. Any other line that isn't a snip changes nothing, not even the chance that
+  // settles the computer's ties.
   claim match parse(line) {
-    some(:snip(cell)) if old @game.turns_left > 0 and can_snip(old @game.wedge, cell) => @has_quit
-        == old @has_quit
-      and if old @game.to_move == :human {
-        computer_has_played(
-          (old @game.wedge).without(cell),
-          old @game.turns_left - 1,
-          @level,
-          @game,
-        )
-      }
+    some(:snip(cell)) => if old @game.to_move == :human { snip_is_answered(old self, cell, self) }
     some(:quit) => identical(self, Session { ..old self, has_quit: true })
     else => identical(self, old self)
   }
@@ -139,19 +139,7 @@ fn Session.ask(self, message: Str) -> Text {
 
 fn Session.snip(edit self, cell: Cell) -> Text {
   claim if old @game.to_move == :human { @game.to_move == :human or @game.is_over() }
-  claim if old @game.turns_left > 0 and can_snip(old @game.wedge, cell) {
-    @has_quit == old @has_quit
-      and if old @game.to_move == :human {
-        computer_has_played(
-          (old @game.wedge).without(cell),
-          old @game.turns_left - 1,
-          @level,
-          @game,
-        )
-      }
-  } else {
-    identical(self, old self)
-  }
+  claim if old @game.to_move == :human { snip_is_answered(old self, cell, self) }
 
   before = @game.wedge
   @game.snip(cell) catch reason { return @ask(view.refusal(cell, reason)) }
