@@ -23,7 +23,8 @@
 - A cell on the slope is folded in half, so it opens into four squares. Any other opens into eight.
 - If no snip is allowed while turns remain, the game ends there. Equal scores are a draw.
 - You snip first unless `--computer-first` is given.
-- The computer looks 1, 2 or 4 snips ahead, by its level. A hint looks 4 ahead.
+- The computer looks 1, 2 or 4 snips ahead, by its level. A hint looks 4 ahead. Of the snips that
+  end up equally good, it takes the one that gains most at once, and then chance decides.
 - The same seed, options and snips give the same game. `try` and `hint` don't change it.
 - Commands may be in either case, and an empty line draws the board again.
 - `quit`, or the end of the input, leaves the game with no winner, and exits with 0.

@@ -32,6 +32,24 @@ test "the levels look 1, 2 and 4 snips ahead" {
   expect choose(game_after("a7 b5 c7 f8 b3 c3 b4"), level, edit rng) == cell(best)
 }
 
+fn picks(names: Str, level: Level) -> List<Text> {
+  var rng = random.new(0), found = Set<Text>()
+  game = game_after(names)
+  for _ in 0..30 {
+    found.add(choose(game, level, edit rng)?.name() else panic("the game is on"))
+  }
+
+  found.keys().sorted()
+}
+
+// Here six snips leave it 8 behind after the best reply. Until then e8 leads by 4, and the rest
+// by 0.
+test "of snips that end up equally good, the computer takes the one that gains most at once" {
+  expect picks("d5 b4 a8 e7 d4 b2 b5 b7 c7", :normal).join(" ") == "e8"
+}
+
+test "chance settles the ties that remain" { expect picks("", :easy).join(" ") == "b8 c8 d8 e8 f8" }
+
 test "the computer has no snip once the game is over" {
   var rng = random.new(0)
   expect choose(game_after("a1 a2 b2 a3 b3 c3 a4 b4 c4 d4 a5 b5 c5 d5"), :hard, edit rng) is none
