@@ -35,21 +35,46 @@ by widening it. Nobody may make a snip that would break either snowflake apart, 
 those cells with `+`. The paper comes with three random snips, which leave the scores level.
 
 ## What's proved
-These hold for every position. The proofs don't cover a crash or a hang.
-- Each unfolded sheet has the wedge as one eighth, and is mirrored along each of its creases.
-- Every square that's cut out of a sheet is in exactly one hole, with all that it's connected to,
-  across creases too. A sheet's score is its holes' points by the table above.
-- Both snowflakes are in one piece throughout a game.
-- While turns remain, a snip is accepted exactly when its cell is there and both snowflakes would
-  hold. It takes that cell alone and passes the turn. A refused snip changes nothing.
-- The computer chooses an allowed snip whenever there is one, and the turn comes back to you unless
-  the game is over.
-- The leader is whoever has the higher score.
+These hold for every position. They don't cover a crash or a hang, except where they say so.
 
-That a game starts level is checked on every deal.
+The paper:
+- Each unfolded sheet has the wedge as one eighth, and is mirrored along each of its creases. Yours
+  opens along the wedge's left edge, and the computer's along its bottom edge.
+- Every square that's cut out of a sheet is in exactly one hole, with all that it's connected to,
+  across creases too. A sheet's score is its holes' points by the table above. Finding and scoring
+  the holes always ends, and never panics.
+- Both snowflakes are in one piece throughout a game.
+
+The game:
+- A game is dealt with three snips made and 14 turns to go.
+- While turns remain, a snip is accepted exactly when its cell is there and both snowflakes would
+  hold. It takes that cell alone and passes the turn. A refused snip changes nothing, and the reason
+  that's found for it is true.
+- The leader is whoever's own sheet has the higher score.
+
+Your turn:
+- A line is a snip exactly when its only word is a cell's name, in either case.
+- An allowed snip takes that cell. The computer then makes exactly one snip, unless the game is over,
+  and the turn comes back to you, unless that snip ends it.
+- No other line changes the game, or how the computer will play. That covers `try`, `hint`, `show`,
+  `help`, a refused snip and a line that isn't understood.
+
+The computer:
+- It chooses an allowed snip whenever there is one.
+- No allowed snip makes sure of a better lead than the one that it chooses, looking 1, 2 or 4 snips
+  ahead by the session's level, or to the end of the game if that's nearer. A hint's cell is chosen
+  in the same way, looking 4 ahead.
+- It looks ahead on a sketch of the wedge, without unfolding. The sketch always agrees with the
+  unfolded sheets on whether both hold together, and on the lead.
+
+The proofs stop at src/session.stet. They begin with a line of text and end with the state of the
+game, so none is about the words or pictures in a reply.
+
+That a game starts level is checked on every deal. That dealing ends is only tested.
 
 ## What's only tested
-Reading your lines, all that's printed (the pictures, the tallies and the winner's name), which
-sheet is whose, that neither fold is favored, and how well the computer plays. Its search is compared
-with a plain one, and test/referee.py checks whole games of the built program against its own model
-of folded paper.
+- All that's printed. test/referee.py plays whole games of the built program, and compares the
+  boards, tallies, effects, refusals, previews and the winner with its own model of folded paper.
+- That the options and your lines reach the session, and that the program stops when the game does.
+- Which word means which command, other than a snip.
+- That neither fold is favored, and that each level tends to beat the one below it.
