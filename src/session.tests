@@ -85,6 +85,15 @@ test "a whole game has seven snips each, and fits in 80 columns" (seed: u32, fir
   expect transcript.lines().all(line => line.char_count() <= 80)
 }
 
+test "a snip that joins three kinds of hole is reported within 80 columns" {
+  var session = Session(20, :normal, :computer)
+  _ = session.open()
+  for name in "b6 h8 g8 b4 a8".words() { _ = session.respond(name) }
+  reply = session.respond(each("try c6", "c6"))
+  expect reply.contains("4 gashes of size 17, from 8 pinholes")
+  for line in reply.lines() { expect line.char_count() <= 80 }
+}
+
 test "a game that runs out of snips ends early, and unfolds" (
   seed: u32,
   first: Player,
