@@ -1,5 +1,8 @@
+import random
 import ./helpers { cell, game_after, snipped }
 import ./sheet { unfold }
+import ./sketch { Sketch }
+import ./wedge { all_cells }
 
 test "the board shows the wedge, both snowflakes and how their scores add up" {
   expect board(game_after("a4 b8 h8")) == """
@@ -32,6 +35,31 @@ test "a snip's effects name the holes that it makes and merges" {
     """
   expect effects(snipped("a1"), snipped("a1 a2"))
     .starts_with("  Yours        -2  1 gash of size 12")
+}
+
+fn are_beside(a: Cell, b: Cell) -> Bool { (a.row - b.row).abs() + (a.column - b.column).abs() == 1 }
+
+// Lists the allowed snips that start a hole beside `last`, or widen one without joining another.
+fn branches(wedge: Wedge, last: Cell) -> List<Cell> {
+  after = wedge.without(last)
+  all_cells().filter(cell => {
+    not after.is_snipped(cell)
+      and after.snipped.count(gone => are_beside(gone, cell)) == 1
+      and Sketch.of(wedge.without(cell)).holds_together()
+      and Sketch.of(after.without(cell)).holds_together()
+  })
+}
+
+// Random play seldom joins several holes, so this grows them around the snip that will.
+test "a snip's effects fit in 80 columns, whatever holes it joins" (seed: u32) {
+  var rng = random.new(seed)
+  for last in all_cells() {
+    var wedge = Wedge {}
+    while rng.choice(branches(wedge, last)) is some(cell) {
+      wedge = wedge.without(cell)
+      for line in effects(wedge, wedge.without(last)).lines() { expect line.char_count() <= 80 }
+    }
+  }
 }
 
 test "the ending names the winner" {
