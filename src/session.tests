@@ -90,7 +90,7 @@ test "a snip that joins three kinds of hole is reported within 80 columns" {
   _ = session.open()
   for name in "b6 h8 g8 b4 a8".words() { _ = session.respond(name) }
   reply = session.respond(each("try c6", "c6"))
-  expect reply.contains("4 gashes of size 17, from 8 pinholes")
+  expect reply.contains("4 gashes of size 17, from 8 pinholes, 8 petals and 4 windows\n")
   for line in reply.lines() { expect line.char_count() <= 80 }
 }
 

@@ -127,9 +127,12 @@ pub fn ending(game: Game) -> Text {
   "The scissors are down, and the sheets unfold.\n\n{snowflakes.join("\n")}\n\n{verdict}"
 }
 
+// Counts the holes by kind, as in "8 pinholes, 8 petals and 4 windows".
 fn listed(holes: [Hole]) -> Text {
   kinds = Kind.all.filter(kind => count_kind(holes, kind) > 0)
-  kinds.map(kind => counted(count_kind(holes, kind), kind)).join(" and ")
+  var counts = kinds.map(kind => counted(count_kind(holes, kind), kind))
+  last = counts.pop() else panic("there's a hole to list")
+  if counts.is_empty() { last } else { "{counts.join(", ")} and {last}" }
 }
 
 fn effect_on(player: Player, before: Wedge, after: Wedge) -> Text {

@@ -71,12 +71,16 @@ def counts(holes):
             yield f"{count} {name}{plural}", count, points
 
 
+def listed(holes):
+    text = " and ".join(words for words, _, _ in counts(holes))
+    return text.replace(" and ", ", ", text.count(" and ") - 1)
+
+
 def effects(gone, cell):
     text = ""
     for crease, owner in OWNERS.items():
         had, has = regions(unfold(gone, crease)), regions(unfold(gone | {cell}, crease))
-        made = " and ".join(words for words, _, _ in counts(has - had))
-        lost = " and ".join(words for words, _, _ in counts(had - has))
+        made, lost = listed(has - had), listed(had - has)
         (size,) = {len(hole) for hole in has - had}
         gain = score(gone | {cell}, crease) - score(gone, crease)
         text += f"  {owner:10} {gain:+4}  {made} of size {size}{lost and ', from ' + lost}\n"
