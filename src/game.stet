@@ -135,6 +135,12 @@ pub fn Game.is_over(self) -> Bool {
 pub fn Game.snip(edit self, cell: Cell) {
   claim succeeds == (old @turns_left > 0 and can_snip(old @wedge, cell))
   claim if fails { self == old self }
+
+  // The caller gets the reason that was found, and no other.
+  claim if fails Refusal(reason) {
+    if @turns_left == 0 { reason == :game_over } else { refusal(@wedge, cell) == reason }
+  }
+
   claim if succeeds {
     @wedge.snipped == old @wedge.snipped + [cell]
       and @to_move != old @to_move
