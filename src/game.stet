@@ -103,14 +103,24 @@ pub fn Game.start(take wedge: Wedge, first: Player) -> Game? {
   Game { wedge, to_move: first, turns_left: 2 * snips_each }
 }
 
+// Three different cells are gone, the scores are level, and all the turns are still to come.
+pub spec fn Game.is_freshly_dealt(self) -> Bool {
+  @wedge.snipped is [a, b, c]
+    and a != b
+    and a != c
+    and b != c
+    and Player.human.score(@wedge) == Player.computer.score(@wedge)
+    and @turns_left == 14
+}
+
 // Starts with a few random snips. They vary the games, and on a blank wedge the second player could
 // just mirror the first.
 pub fn Game.deal(edit rng: random.Rng, first: Player) -> Game {
-  claim Player.human.score(result.wedge) == Player.computer.score(result.wedge)
-  claim result.to_move == first and result.turns_left == 14 and result.wedge.snipped.size == 3
+  claim result.is_freshly_dealt() and result.to_move == first
 
   loop {
     wedge = Wedge { snipped: rng.sample(all_cells(), opening_snips) }
+    prove wedge.snipped is [a, b, c] and a != b and a != c and b != c
     if Game.start(wedge, first) is some(game) { return game }
   }
 }

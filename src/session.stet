@@ -80,7 +80,7 @@ spec fn snip_is_answered(before: Session, cell: Cell, after: Session) -> Bool {
 
 pub fn Session.new(seed: u32, level: Level, first: Player) -> Session {
   claim result.level == level and result.game.to_move == first and not result.has_quit
-  claim result.game.turns_left == 14
+  claim result.game.is_freshly_dealt()
 
   var rng = random.new(seed)
   game = Game.deal(edit rng, first)

@@ -12,6 +12,9 @@ const letters = "abcdefgh"
 // Every cell, row by row from the top.
 pub fn all_cells() -> List<Cell> {
   claim every cell: Cell { result.has(cell) }
+  claim every j in 0..result.size {
+    every i in 0..j { result[i] != result[j] }
+  }
 
   var cells = List<Cell>()
   for row in 0..side {
