@@ -1,4 +1,6 @@
 import ./helpers { cell, game_after, snipped }
+import ./score { kind_of }
+import ./sheet { area }
 import ./wedge { all_cells }
 
 // This game starts with e8, a3 and d6 snipped.
@@ -34,11 +36,33 @@ test "a line that isn't an allowed snip costs nothing" {
     ("", "The wedge "),
     ("show", "The wedge "),
     ("help", "Two folded sheets"),
+    ("?", "Two folded sheets"),
+    ("TRY C8", "If you snip c8:"),
+    ("quit c8", "That isn't a cell"),
   )
   var session = opened()
   reply = session.respond(line)
   expect reply.starts_with(answer) and reply.ends_with("\nYour snip? (7 left)")
   expect session.game == opened().game and not session.is_finished()
+}
+
+test "the help gives each size of hole the kind and points that it really gets" {
+  rows = help().lines().filter(line => line.starts_with("  ") and line.contains(" scores "))
+  expect rows.size == Kind.all.size
+  var next = 1
+  for row in rows {
+    [name, _, sizes, _, points] = row.words().list() else panic("a row has five words")
+    (from, to) = sizes.trim_suffix("+").cut('-')
+    expect from.to_int() == next
+    last = to?.to_int() else area
+    for size in next..=last {
+      expect kind_of(size).name == name and points.to_int() == kind_of(size).points
+    }
+
+    next = last + 1
+  }
+
+  expect next == area + 1
 }
 
 test "a hint names an allowed snip, and doesn't change how the game goes" {
