@@ -8,6 +8,15 @@
   its size, and they're added up. README.md has the table.
 - **Does a piece ever fall off?** The spec says that a notch may make one fall, and also that nobody
   may break a snowflake. Here such a snip is refused, so nothing ever falls.
+- **Are the sheets folded differently enough?** Both are folded into eighths, along the same lines,
+  and they differ in which way round they lie in the stack. Sheets with different numbers of layers
+  would look less alike, but would need a handicap to keep the duel even.
+- **Who should snip last?** That's a small edge: with both sides looking 4 snips ahead, the second
+  player wins about 34% of games and the first 30%. Here the computer has it, unless
+  `--computer-first` is given. Chance could decide instead.
+- **May the paper be dealt as its own mirror image?** About 3% of deals are. Then the second player
+  can often draw, even at `hard`, just by mirroring each snip, as with `--seed 172`. Here those
+  deals are kept. Leaving them out would change the game that those seeds deal.
 
 ## Rules that must always hold
 1. Each unfolded sheet is exactly the wedge, reflected along that sheet's own folds.
@@ -26,5 +35,7 @@
 - The computer looks 1, 2 or 4 snips ahead, by its level. A hint looks 4 ahead. Of the snips that
   end up equally good, it takes the one that gains most at once, and then chance decides.
 - The same seed, options and snips give the same game. `try` and `hint` don't change it.
-- Commands may be in either case, and an empty line draws the board again.
+- Commands may be in either case, and an empty line draws the board again. `?` is short for `help`,
+  and `q` for `quit`.
+- No line of a game is wider than 80 columns.
 - `quit`, or the end of the input, leaves the game with no winner, and exits with 0.

@@ -46,10 +46,10 @@ The paper:
 - Both snowflakes are in one piece throughout a game.
 
 The game:
-- A game is dealt with three snips made and 14 turns to go.
+- A game starts with three different cells snipped, and 14 turns to go.
 - While turns remain, a snip is accepted exactly when its cell is there and both snowflakes would
-  hold. It takes that cell alone and passes the turn. A refused snip changes nothing, and the reason
-  that's found for it is true.
+  hold. It takes that cell alone and passes the turn. A refused snip changes nothing, and is refused
+  for a true reason.
 - The leader is whoever's own sheet has the higher score.
 
 Your turn:
@@ -74,7 +74,10 @@ That a game starts level is checked on every deal. That dealing ends is only tes
 
 ## What's only tested
 - All that's printed. test/referee.py plays whole games of the built program, and compares the
-  boards, tallies, effects, refusals, previews and the winner with its own model of folded paper.
+  boards, tallies, effects, refusals, previews and the winner with its own model of folded paper. Of
+  the help, only the table of points is checked.
+- That a game fits in 80 columns.
 - That the options and your lines reach the session, and that the program stops when the game does.
 - Which word means which command, other than a snip.
+- How the computer chooses among snips that are equally good.
 - That neither fold is favored, and that each level tends to beat the one below it.
