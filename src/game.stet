@@ -14,8 +14,8 @@ pub const max_snips = 1000
 pub type Turns = Int where 0 <= it <= 2 * snips_each
 
 pub table Player | fold: Fold {
-  human          | :left_crease
-  computer       | :bottom_crease
+  human          | :left
+  computer       | :bottom
 }
 
 pub fn Player.rival(self) -> Player {
@@ -42,8 +42,7 @@ pub fn Player.sheet(self, wedge: Wedge) -> Sheet {
 pub fn Player.score(self, wedge: Wedge) -> Int { score(@sheet(wedge)) }
 
 pub spec fn both_are_whole(wedge: Wedge) -> Bool {
-  all_paper_is_connected(unfold(wedge, :left_crease))
-    and all_paper_is_connected(unfold(wedge, :bottom_crease))
+  all_paper_is_connected(unfold(wedge, :left)) and all_paper_is_connected(unfold(wedge, :bottom))
 }
 
 pub spec fn can_snip(wedge: Wedge, cell: Cell) -> Bool {
@@ -97,8 +96,8 @@ pub fn Game.start(take wedge: Wedge, first: Player) -> Game? {
     game.wedge == wedge and game.to_move == first and game.turns_left == 14
   }
 
-  if not is_one_piece(unfold(wedge, :left_crease)) { return none }
-  if not is_one_piece(unfold(wedge, :bottom_crease)) { return none }
+  if not is_one_piece(unfold(wedge, :left)) { return none }
+  if not is_one_piece(unfold(wedge, :bottom)) { return none }
   if Player.human.score(wedge) != Player.computer.score(wedge) { return none }
   Game { wedge, to_move: first, turns_left: 2 * snips_each }
 }

@@ -14,8 +14,8 @@ test "paper that touches only at a corner falls off" {
 test "a sheet falls apart when one of its own creases is cut away" {
   left_edge = "a1 a2 a3 a4 a5 a6 a7 a8"
   bottom_edge = "a8 b8 c8 d8 e8 f8 g8 h8"
-  expect not holds(left_edge, :left_crease) and holds(left_edge, :bottom_crease)
-  expect holds(bottom_edge, :left_crease) and not holds(bottom_edge, :bottom_crease)
+  expect not holds(left_edge, :left) and holds(left_edge, :bottom)
+  expect holds(bottom_edge, :left) and not holds(bottom_edge, :bottom)
   expect not holds("a1 b2 c3 d4 e5 f6 g7 h8", each(Fold.all))
 }
 
@@ -26,13 +26,13 @@ fn hole_sizes(names: Str, fold: Fold) -> List<Int> {
 }
 
 test "a notch opens into four holes on one sheet and eight on the other" {
-  expect hole_sizes("a4", :left_crease) == List.filled(4, 2)
-  expect hole_sizes("a4", :bottom_crease) == List.filled(8, 1)
+  expect hole_sizes("a4", :left) == List.filled(4, 2)
+  expect hole_sizes("a4", :bottom) == List.filled(8, 1)
 }
 
 test "holes that meet across a crease count as one" {
-  expect hole_sizes("a1 a2", :left_crease) == [12]
-  expect hole_sizes("a1 a2", :bottom_crease) == List.filled(4, 3)
+  expect hole_sizes("a1 a2", :left) == [12]
+  expect hole_sizes("a1 a2", :bottom) == List.filled(4, 3)
   expect hole_sizes("d4 d5", each(Fold.all)) == List.filled(4, 3)
 }
 
@@ -40,4 +40,4 @@ test "holes that touch at a corner are two" {
   expect hole_sizes("b5 c6", each(Fold.all)) == List.filled(16, 1)
 }
 
-expect hole_sizes("", :left_crease).is_empty()
+expect hole_sizes("", :left).is_empty()

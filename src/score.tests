@@ -3,7 +3,7 @@ import ./sheet { Fold, unfold }
 import ./wedge { Cell, Wedge }
 
 fn scores(names: Str) -> (Int, Int) {
-  (score(unfold(snipped(names), :left_crease)), score(unfold(snipped(names), :bottom_crease)))
+  (score(unfold(snipped(names), :left)), score(unfold(snipped(names), :bottom)))
 }
 
 test "a notch changes sides as it grows" {
@@ -15,6 +15,6 @@ test "a notch changes sides as it grows" {
 
 test "neither fold is favored: the mirror image of a wedge swaps the scores" (cells: List<Cell>) {
   mirrored = cells.map(cell => Cell { row: 7 - cell.column, column: 7 - cell.row })
-  expect score(unfold(Wedge { snipped: cells }, :left_crease))
-    == score(unfold(Wedge { snipped: mirrored }, :bottom_crease))
+  expect score(unfold(Wedge { snipped: cells }, :left))
+    == score(unfold(Wedge { snipped: mirrored }, :bottom))
 }

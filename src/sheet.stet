@@ -14,9 +14,9 @@ pub fn square_at(x: Coordinate, y: Coordinate) -> Square { y * width + x }
 // Each sheet is folded in half, in half again and then along the diagonal, so the slope is a crease
 // of both. They differ in which straight edge of the wedge is a crease. The other is the open rim.
 // `offset` is how far right and down the wedge lies on the unfolded sheet.
-pub table Fold  | offset: Int {
-  left_crease   | side
-  bottom_crease | 0
+pub table Fold | offset: Int {
+  left         | side
+  bottom       | 0
 }
 
 pub data Sheet { cut: [Bool; area] }
@@ -33,8 +33,8 @@ pub fn cell_over(fold: Fold, x: Coordinate, y: Coordinate) -> Cell {
   near = min(from_middle(x), from_middle(y))
   far = max(from_middle(x), from_middle(y))
   match fold {
-    :left_crease => Cell { row: far, column: near }
-    :bottom_crease => Cell { row: side - 1 - near, column: side - 1 - far }
+    :left => Cell { row: far, column: near }
+    :bottom => Cell { row: side - 1 - near, column: side - 1 - far }
   }
 }
 

@@ -16,16 +16,16 @@ fn cut_squares(names: Str, fold: Fold) -> List<(Int, Int)> {
 test "a tip of the wedge is the middle of one sheet and the corners of the other" {
   middle: List<(Int, Int)> = [(7, 7), (8, 7), (7, 8), (8, 8)]
   corners: List<(Int, Int)> = [(0, 0), (15, 0), (0, 15), (15, 15)]
-  expect cut_squares("a1", :left_crease) == middle
-  expect cut_squares("a1", :bottom_crease) == corners
-  expect cut_squares("h8", :left_crease) == corners
-  expect cut_squares("h8", :bottom_crease) == middle
+  expect cut_squares("a1", :left) == middle
+  expect cut_squares("a1", :bottom) == corners
+  expect cut_squares("h8", :left) == corners
+  expect cut_squares("h8", :bottom) == middle
 }
 
 test "the left edge is a crease of one sheet and the rim of the other" {
-  expect cut_squares("a3", :left_crease)
+  expect cut_squares("a3", :left)
     == [(7, 5), (8, 5), (5, 7), (10, 7), (5, 8), (10, 8), (7, 10), (8, 10)]
-  expect cut_squares("a3", :bottom_crease)
+  expect cut_squares("a3", :bottom)
     == [(2, 0), (13, 0), (0, 2), (15, 2), (0, 13), (15, 13), (2, 15), (13, 15)]
 }
 

@@ -61,7 +61,7 @@ fn first_region(cells: Cells) -> Cells {
 fn points(region: Cells, straight_crease: Cells) -> Int {
   proved require region != 0 and is_subset(region, whole_wedge)
   proved require straight_crease == left_edge or straight_crease == bottom_edge
-  spec fold = if straight_crease == left_edge { Fold.left_crease } else { Fold.bottom_crease }
+  spec fold = if straight_crease == left_edge { Fold.left } else { Fold.bottom }
   claim result == worth(region, fold)
   claim never panics
 
@@ -99,12 +99,12 @@ pub fn Sketch.holds_together(self) -> Bool {
     if @is_of(wedge) { result == both_are_whole(wedge) }
   } by {
     region = first_region(@paper)
-    sketch_is_paper(self, wedge, :left_crease)
-    one_copy_is_one_piece(region, @paper, unfold(wedge, :left_crease), :left_crease)
+    sketch_is_paper(self, wedge, :left)
+    one_copy_is_one_piece(region, @paper, unfold(wedge, :left), :left)
 
     // The same goes for the other sheet.
-    sketch_is_paper(self, wedge, :bottom_crease)
-    one_copy_is_one_piece(region, @paper, unfold(wedge, :bottom_crease), :bottom_crease)
+    sketch_is_paper(self, wedge, :bottom)
+    one_copy_is_one_piece(region, @paper, unfold(wedge, :bottom), :bottom)
   }
 
   (@paper & left_edge) != 0
@@ -115,7 +115,7 @@ pub fn Sketch.holds_together(self) -> Bool {
 
 // Returns how far the sheet with this fold is ahead of the other.
 pub fn Sketch.lead(self, fold: Fold) -> Int {
-  spec other = if fold is :left_crease { Fold.bottom_crease } else { Fold.left_crease }
+  spec other = if fold is :left { Fold.bottom } else { Fold.left }
   claim every wedge: Wedge {
     if @is_of(wedge) {
       result == score(unfold(wedge, fold)) - score(unfold(wedge, other))
@@ -145,7 +145,7 @@ pub fn Sketch.lead(self, fold: Fold) -> Int {
   }
 
   match fold {
-    :left_crease => left_lead
-    :bottom_crease => -left_lead
+    :left => left_lead
+    :bottom => -left_lead
   }
 }

@@ -5,12 +5,12 @@ import ./score { score }
 import ./sheet { unfold }
 
 fn expect_same_as_unfolding(wedge: Wedge) {
-  left = unfold(wedge, :left_crease)
-  bottom = unfold(wedge, :bottom_crease)
+  left = unfold(wedge, :left)
+  bottom = unfold(wedge, :bottom)
   sketch = Sketch.of(wedge)
   expect sketch.holds_together() == (is_one_piece(left) and is_one_piece(bottom))
-  expect sketch.lead(:left_crease) == score(left) - score(bottom)
-  expect sketch.lead(:bottom_crease) == score(bottom) - score(left)
+  expect sketch.lead(:left) == score(left) - score(bottom)
+  expect sketch.lead(:bottom) == score(bottom) - score(left)
 }
 
 test "a sketch agrees with unfolding, as any wedge is cut away to nothing" (seed: u32) {

@@ -88,6 +88,6 @@ fn read_large(lines: [Str], column: Int) -> Sheet {
 test "the ending draws each player's own sheet" {
   game = game_after("a1 a4 c8 d6 e5 d8")
   text = ending(game)
-  expect read_large(text.lines()[3..], 0) == unfold(game.wedge, :left_crease)
-  expect read_large(text.lines()[3..], 40) == unfold(game.wedge, :bottom_crease)
+  expect read_large(text.lines()[3..], 0) == unfold(game.wedge, :left)
+  expect read_large(text.lines()[3..], 40) == unfold(game.wedge, :bottom)
 }

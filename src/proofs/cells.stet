@@ -6,11 +6,11 @@ spec fn is_cell(cell: Int) -> Bool { 0 <= cell < 64 and cell % side <= cell / si
 spec fn is_on_slope(cell: Int) -> Bool { cell % side == cell / side }
 
 spec fn is_on_crease(fold: Fold, cell: Int) -> Bool {
-  if fold is :left_crease { cell % side == 0 } else { cell / side == side - 1 }
+  if fold is :left { cell % side == 0 } else { cell / side == side - 1 }
 }
 
 spec fn crease_of(fold: Fold) -> Cells {
-  if fold is :left_crease { left_edge } else { bottom_edge }
+  if fold is :left { left_edge } else { bottom_edge }
 }
 
 spec fn are_neighbors(a: Int, b: Int) -> Bool {
@@ -119,7 +119,7 @@ pub spec fn first_cell(cells: Cells) -> Cell {
   claim has_cell(cells, result) and bit(result) == first_of(cells)
 
   sets_have(cells, whole_wedge, lowest(cells))
-  edges_have(:left_crease, lowest(cells))
+  edges_have(:left, lowest(cells))
   first_is_lowest(cells)
   Cell { row: lowest(cells) / side, column: lowest(cells) % side }
 }

@@ -54,8 +54,8 @@ spec fn under(fold: Fold, cell: Int, eighth: Eighth) -> Square {
   require is_cell(cell)
 
   (row, column) = (cell / side, cell % side)
-  near = if fold is :left_crease { column } else { side - 1 - row }
-  far = if fold is :left_crease { row } else { side - 1 - column }
+  near = if fold is :left { column } else { side - 1 - row }
+  far = if fold is :left { row } else { side - 1 - column }
   match eighth {
     0 => (side + near) * width + side + far
     1 => (side + far) * width + side + near

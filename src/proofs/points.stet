@@ -11,12 +11,12 @@ spec fn total_worth(cells: Cells, fold: Fold) -> Int {
 // How much more these cells earn on the sheet whose crease is on the left.
 spec fn left_margin(cells: Cells) -> Int {
   claim if is_subset(cells, whole_wedge) { -3 * area <= result <= 3 * area } by {
-    worth_is_limited(cells, :left_crease)
-    worth_is_limited(cells, :bottom_crease)
+    worth_is_limited(cells, :left)
+    worth_is_limited(cells, :bottom)
     squares_fit(cells)
   }
 
-  total_worth(cells, :left_crease) - total_worth(cells, :bottom_crease)
+  total_worth(cells, :left) - total_worth(cells, :bottom)
 }
 
 // This is what `find_holes` claims of its result.
