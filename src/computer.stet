@@ -1,6 +1,6 @@
 // Chooses snips, for the computer and for hints.
 import random
-import ./game { Game, Player, can_snip, max_snips }
+import ./game { Game, Pairing, Player, can_snip, max_snips }
 import ./sketch { Cells, Sketch, bit, first_cell, first_of, has_cell, is_in_wedge, snipping_has }
 import ./wedge { Cell, Wedge }
 
@@ -17,27 +17,33 @@ claim Level.easy.depth == 1 and Level.normal.depth == 2 and Level.hard.depth == 
 
 // The player to move can be this far ahead after `depth` snips, whatever the rival does. It's
 // judged on the unfolded sheets, by the game's own rules.
-spec fn can_secure(wedge: Wedge, player: Player, depth: Int, lead: Int) -> Bool {
+spec fn can_secure(pairing: Pairing, wedge: Wedge, player: Player, depth: Int, lead: Int) -> Bool {
   require wedge.snipped.size + depth <= max_snips
   decreases depth
 
-  if depth <= 0 or every cell: Cell { not can_snip(wedge, cell) } {
-    return player.score(wedge) - player.rival().score(wedge) >= lead
+  if depth <= 0 or every cell: Cell { not can_snip(pairing, wedge, cell) } {
+    return player.score(pairing, wedge) - player.rival().score(pairing, wedge) >= lead
   }
 
   any cell: Cell {
-    can_snip(wedge, cell)
-      and not can_secure(wedge.without(cell), player.rival(), depth - 1, 1 - lead)
+    can_snip(pairing, wedge, cell)
+      and not can_secure(pairing, wedge.without(cell), player.rival(), depth - 1, 1 - lead)
   }
 }
 
 // Any lead that this snip leaves the rival, every other allowed snip would leave it too.
-pub spec fn is_best_snip(cell: Cell, wedge: Wedge, player: Player, depth: Int) -> Bool {
+pub spec fn is_best_snip(
+  cell: Cell,
+  pairing: Pairing,
+  wedge: Wedge,
+  player: Player,
+  depth: Int,
+) -> Bool {
   depth > 0 and wedge.snipped.size + depth <= max_snips and every other: Cell {
     every lead: Int {
-      if can_snip(wedge, other)
-          and can_secure(wedge.without(cell), player.rival(), depth - 1, lead) {
-        can_secure(wedge.without(other), player.rival(), depth - 1, lead)
+      if can_snip(pairing, wedge, other)
+          and can_secure(pairing, wedge.without(cell), player.rival(), depth - 1, lead) {
+        can_secure(pairing, wedge.without(other), player.rival(), depth - 1, lead)
       }
     }
   }
@@ -48,7 +54,14 @@ const unreachable_lead = 1000
 
 // Returns the lead that the player to move can be sure of after `depth` more snips. The search is
 // alpha-beta, so a lead outside `low` to `high` comes back as just some number on that side.
-fn forecast(sketch: Sketch, player: Player, depth: Int, low: Int, high: Int) -> Int {
+fn forecast(
+  pairing: Pairing,
+  sketch: Sketch,
+  player: Player,
+  depth: Int,
+  low: Int,
+  high: Int,
+) -> Int {
   proved require is_in_wedge(sketch.paper) and depth >= 0
   proved require -unreachable_lead <= low < high <= unreachable_lead
   decreases depth
@@ -56,10 +69,10 @@ fn forecast(sketch: Sketch, player: Player, depth: Int, low: Int, high: Int) -> 
   claim terminates
   claim never panics except ["deep recursion"]
   claim every lead in low + 1..=high {
-    (result >= lead) == sketch_can_secure(sketch, player, depth, lead)
+    (result >= lead) == sketch_can_secure(pairing, sketch, player, depth, lead)
   }
 
-  if depth == 0 { return sketch.lead(player.fold) }
+  if depth == 0 { return sketch.lead(pairing, player) }
   var untried = sketch.paper, best: Int? = none, floor = low
   while untried != 0 and floor < high {
     invariant is_in_wedge(untried) and every cell: Cell {
@@ -67,7 +80,7 @@ fn forecast(sketch: Sketch, player: Player, depth: Int, low: Int, high: Int) -> 
     }
 
     invariant floor == max(low, best else low)
-    invariant is_best_so_far(best, untried, sketch, player, depth, low, high)
+    invariant is_best_so_far(best, untried, pairing, sketch, player, depth, low, high)
     decreases untried
 
     spec tried = first_cell(untried)
@@ -77,17 +90,17 @@ fn forecast(sketch: Sketch, player: Player, depth: Int, low: Int, high: Int) -> 
     untried &= ~cell
     after = sketch.without(cell)
     if not after.holds_together() { continue }
-    lead = -forecast(after, player.rival(), depth - 1, -high, -floor)
+    lead = -forecast(pairing, after, player.rival(), depth - 1, -high, -floor)
     prove allows(sketch, tried)
     prove every goal in floor + 1..=high {
-      (lead >= goal) == sketch_secures(sketch, player, depth, goal, tried)
+      (lead >= goal) == sketch_secures(pairing, sketch, player, depth, goal, tried)
     }
 
     best = max(best else lead, lead)
     floor = max(floor, lead)
   }
 
-  best else sketch.lead(player.fold)  // With nothing left to snip, the game ends here.
+  best else sketch.lead(pairing, player)  // With nothing left to snip, the game ends here.
 }
 
 // Rates a snip by where it leads, and then by what it earns at once.
@@ -95,6 +108,7 @@ fn rating(game: Game, cell: Cell, level: Level) -> (Int, Int) {
   proved require game.turns_left > 0
   claim every lead: Int {
     can_secure(
+      game.pairing,
       game.wedge.without(cell),
       game.to_move.rival(),
       min(level.depth, game.turns_left) - 1,
@@ -104,28 +118,38 @@ fn rating(game: Game, cell: Cell, level: Level) -> (Int, Int) {
 
   after = Sketch.of(game.wedge).without(bit(cell))
   replies = min(level.depth, game.turns_left) - 1
-  rival_lead = forecast(after, game.to_move.rival(), replies, -unreachable_lead, unreachable_lead)
+  rival_lead = forecast(
+    game.pairing,
+    after,
+    game.to_move.rival(),
+    replies,
+    -unreachable_lead,
+    unreachable_lead,
+  )
   prove every lead: Int {
-    can_secure(game.wedge.without(cell), game.to_move.rival(), replies, lead)
+    can_secure(game.pairing, game.wedge.without(cell), game.to_move.rival(), replies, lead)
       == (lead <= rival_lead)
   } by {
-    same_snips(Sketch.of(game.wedge), game.wedge, cell)
-    same_leads(after, game.wedge.without(cell), game.to_move.rival(), replies, lead)
-    leads_are_limited(after, game.to_move.rival(), replies, lead)
+    same_snips(game.pairing, Sketch.of(game.wedge), game.wedge, cell)
+    same_leads(game.pairing, after, game.wedge.without(cell), game.to_move.rival(), replies, lead)
+    leads_are_limited(game.pairing, after, game.to_move.rival(), replies, lead)
   }
 
-  (-rival_lead, after.lead(game.to_move.fold))
+  (-rival_lead, after.lead(game.pairing, game.to_move))
 }
 
 // Returns the best snip for the player to move, or none if the game is over. Chance settles ties.
 pub fn choose(game: Game, level: Level, edit rng: random.Rng) -> Cell? {
-  claim if result is some(cell) { game.turns_left > 0 and can_snip(game.wedge, cell) }
+  claim if result is some(cell) {
+    game.turns_left > 0 and can_snip(game.pairing, game.wedge, cell)
+  }
+
   claim if result is none {
-    game.turns_left == 0 or every cell: Cell { not can_snip(game.wedge, cell) }
+    game.turns_left == 0 or every cell: Cell { not can_snip(game.pairing, game.wedge, cell) }
   }
 
   claim if result is some(cell) {
-    is_best_snip(cell, game.wedge, game.to_move, min(level.depth, game.turns_left))
+    is_best_snip(cell, game.pairing, game.wedge, game.to_move, min(level.depth, game.turns_left))
   }
 
   var choices = game.choices()
@@ -133,7 +157,9 @@ pub fn choose(game: Game, level: Level, edit rng: random.Rng) -> Cell? {
   best = try choices.max_by(cell => rating(game, cell, level))
   prove every cell in choices { rating(game, cell, level).0 <= rating(game, best, level).0 }
   prove every cell: Cell {
-    if can_snip(game.wedge, cell) { rating(game, cell, level).0 <= rating(game, best, level).0 }
+    if can_snip(game.pairing, game.wedge, cell) {
+      rating(game, cell, level).0 <= rating(game, best, level).0
+    }
   }
 
   best

@@ -1,8 +1,9 @@
-import ./helpers { cell, game_after }
+import ./helpers { all_pairings, cell, game_after, usual }
 
 // Plays out every line on the real game, and returns the lead of the player to move.
 fn plain_forecast(game: Game, depth: Int) -> Int {
-  lead = game.to_move.score(game.wedge) - game.to_move.rival().score(game.wedge)
+  lead = game.to_move.score(game.pairing, game.wedge)
+    - game.to_move.rival().score(game.pairing, game.wedge)
   if depth == 0 { return lead }
   var leads = List<Int>()
   for cell in game.choices() {
@@ -16,7 +17,8 @@ fn plain_forecast(game: Game, depth: Int) -> Int {
 
 test "the computer's snip is the best that a plain search finds" {
   (level, turns_left) = each((Level.easy, 9), (Level.normal, 9), (Level.normal, 1), (Level.hard, 3))
-  var rng = random.new(each(0..3)), game = Game.deal(edit rng, each(Player.all))
+  var rng = random.new(each(0..3))
+  var game = Game.deal(edit rng, each(all_pairings()), each(Player.all))
   while game.turns_left > turns_left { game.snip(rng.choice(game.choices()) else panic("stuck")) }
 
   depth = min(level.depth, turns_left)
@@ -60,7 +62,7 @@ test "each level beats the one below it more often than it loses" {
   var wins = 0, losses = 0
   for seed in 0..games {
     var rng = random.new(seed)
-    var game = Game.deal(edit rng, if seed % 2 == 0 { :human } else { :computer })
+    var game = Game.deal(edit rng, usual, if seed % 2 == 0 { :human } else { :computer })
     while choose(game, if game.to_move is :computer { stronger } else { weaker }, edit rng)
         is some(cell) {
       game.snip(cell)

@@ -13,10 +13,7 @@ pub const max_snips = 1000
 
 pub type Turns = Int where 0 <= it <= 2 * snips_each
 
-pub table Player | fold: Fold {
-  human          | :left
-  computer       | :bottom
-}
+pub type Player = human | computer
 
 pub fn Player.rival(self) -> Player {
   claim result != self
@@ -24,52 +21,65 @@ pub fn Player.rival(self) -> Player {
   if self is :human { :computer } else { :human }
 }
 
+// Who holds which fold.
+pub data Pairing { human: Fold, computer: Fold } where human != computer
+
+pub fn Player.fold(self, pairing: Pairing) -> Fold {
+  match self {
+    :human => pairing.human
+    :computer => pairing.computer
+  }
+}
+
 // Returns this player's own snowflake.
-pub fn Player.sheet(self, wedge: Wedge) -> Sheet {
-  // Your sheet opens along the wedge's left edge, and the computer's along its bottom edge. This
-  // names no fold, so that it doesn't take a fold's name on trust.
+pub fn Player.sheet(self, pairing: Pairing, wedge: Wedge) -> Sheet {
+  // It opens along the edge that its owner's fold is named for. This spells the squares out, so
+  // that it doesn't take a fold's name on trust.
   claim every cell: Cell {
     (x, y, is_gone) = (cell.column, cell.row, wedge.snipped.has(cell))
-    match self {
-      :human => result.is_cut(8 + x, 8 + y) == is_gone and result.is_cut(7 - x, 8 + y) == is_gone
-      :computer => result.is_cut(x, y) == is_gone and result.is_cut(x, 15 - y) == is_gone
+    owned = if self is :human { pairing.human } else { pairing.computer }
+    match owned {
+      :left => result.is_cut(8 + x, 8 + y) == is_gone and result.is_cut(7 - x, 8 + y) == is_gone
+      :bottom => result.is_cut(x, y) == is_gone and result.is_cut(x, 15 - y) == is_gone
     }
   }
 
-  unfold(wedge, @fold)
+  unfold(wedge, @fold(pairing))
 }
 
-pub fn Player.score(self, wedge: Wedge) -> Int { score(@sheet(wedge)) }
+pub fn Player.score(self, pairing: Pairing, wedge: Wedge) -> Int { score(@sheet(pairing, wedge)) }
 
-pub spec fn both_are_whole(wedge: Wedge) -> Bool {
-  all_paper_is_connected(unfold(wedge, :left)) and all_paper_is_connected(unfold(wedge, :bottom))
+pub spec fn both_are_whole(pairing: Pairing, wedge: Wedge) -> Bool {
+  all_paper_is_connected(unfold(wedge, pairing.human))
+    and all_paper_is_connected(unfold(wedge, pairing.computer))
 }
 
-pub spec fn can_snip(wedge: Wedge, cell: Cell) -> Bool {
-  not wedge.snipped.has(cell) and both_are_whole(wedge.without(cell))
+pub spec fn can_snip(pairing: Pairing, wedge: Wedge, cell: Cell) -> Bool {
+  not wedge.snipped.has(cell) and both_are_whole(pairing, wedge.without(cell))
 }
 
 pub type Refusal = already_gone | breaks(Player) | breaks_both | game_over
 
-spec fn would_break(wedge: Wedge, cell: Cell, player: Player) -> Bool {
-  not all_paper_is_connected(player.sheet(wedge.without(cell)))
+spec fn would_break(pairing: Pairing, wedge: Wedge, cell: Cell, player: Player) -> Bool {
+  not all_paper_is_connected(player.sheet(pairing, wedge.without(cell)))
 }
 
-fn refusal(wedge: Wedge, cell: Cell) -> Refusal? {
-  claim (result is none) == can_snip(wedge, cell)
+fn refusal(pairing: Pairing, wedge: Wedge, cell: Cell) -> Refusal? {
+  claim (result is none) == can_snip(pairing, wedge, cell)
 
   // The reason is true, and names the right player's snowflake.
   claim (result is some(:already_gone)) == wedge.snipped.has(cell)
   claim if not wedge.snipped.has(cell) {
     every player: Player {
-      would_break(wedge, cell, player) == (result == :breaks(player) or result == :breaks_both)
+      would_break(pairing, wedge, cell, player)
+        == (result == :breaks(player) or result == :breaks_both)
     }
   }
 
   if wedge.is_snipped(cell) { return :already_gone }
   after = wedge.without(cell)
-  human_holds = is_one_piece(Player.human.sheet(after))
-  computer_holds = is_one_piece(Player.computer.sheet(after))
+  human_holds = is_one_piece(Player.human.sheet(pairing, after))
+  computer_holds = is_one_piece(Player.computer.sheet(pairing, after))
   match (human_holds, computer_holds) {
     (true, true) => none
     (false, true) => :breaks(:human)
@@ -79,27 +89,33 @@ fn refusal(wedge: Wedge, cell: Cell) -> Refusal? {
 }
 
 pub type Game {
+  pub readonly pairing: Pairing,
   pub readonly wedge: Wedge,
   pub readonly to_move: Player,
   pub readonly turns_left: Turns,
 }
   // Neither snowflake is ever broken apart.
-  claim both_are_whole(@wedge)
+  claim both_are_whole(@pairing, @wedge)
   claim @wedge.snipped.size + @turns_left <= max_snips
+  claim every method { @pairing == old @pairing }
 
 // Starts from this wedge, unless it's broken or gives somebody a lead.
-pub fn Game.start(take wedge: Wedge, first: Player) -> Game? {
+pub fn Game.start(pairing: Pairing, take wedge: Wedge, first: Player) -> Game? {
   proved require wedge.snipped.size + 2 * snips_each <= max_snips
   claim (result is not none)
-    == (both_are_whole(wedge) and Player.human.score(wedge) == Player.computer.score(wedge))
+    == (both_are_whole(pairing, wedge)
+      and Player.human.score(pairing, wedge) == Player.computer.score(pairing, wedge))
   claim if result is some(game) {
-    game.wedge == wedge and game.to_move == first and game.turns_left == 14
+    game.pairing == pairing
+      and game.wedge == wedge
+      and game.to_move == first
+      and game.turns_left == 14
   }
 
-  if not is_one_piece(unfold(wedge, :left)) { return none }
-  if not is_one_piece(unfold(wedge, :bottom)) { return none }
-  if Player.human.score(wedge) != Player.computer.score(wedge) { return none }
-  Game { wedge, to_move: first, turns_left: 2 * snips_each }
+  if not is_one_piece(unfold(wedge, pairing.human)) { return none }
+  if not is_one_piece(unfold(wedge, pairing.computer)) { return none }
+  if Player.human.score(pairing, wedge) != Player.computer.score(pairing, wedge) { return none }
+  Game { pairing, wedge, to_move: first, turns_left: 2 * snips_each }
 }
 
 // Three different cells are gone, the scores are level, and all the turns are still to come.
@@ -108,46 +124,46 @@ pub spec fn Game.is_freshly_dealt(self) -> Bool {
     and a != b
     and a != c
     and b != c
-    and Player.human.score(@wedge) == Player.computer.score(@wedge)
+    and Player.human.score(@pairing, @wedge) == Player.computer.score(@pairing, @wedge)
     and @turns_left == 14
 }
 
 // Starts with a few random snips. They vary the games, and on a blank wedge the second player could
 // just mirror the first.
-pub fn Game.deal(edit rng: random.Rng, first: Player) -> Game {
-  claim result.is_freshly_dealt() and result.to_move == first
+pub fn Game.deal(edit rng: random.Rng, pairing: Pairing, first: Player) -> Game {
+  claim result.is_freshly_dealt() and result.pairing == pairing and result.to_move == first
 
   loop {
     wedge = Wedge { snipped: rng.sample(all_cells(), opening_snips) }
     prove wedge.snipped is [a, b, c] and a != b and a != c and b != c
-    if Game.start(wedge, first) is some(game) { return game }
+    if Game.start(pairing, wedge, first) is some(game) { return game }
   }
 }
 
 // Lists the cells that the player to move may snip.
 pub fn Game.choices(self) -> List<Cell> {
   claim every cell: Cell {
-    result.has(cell) == (@turns_left > 0 and can_snip(@wedge, cell))
+    result.has(cell) == (@turns_left > 0 and can_snip(@pairing, @wedge, cell))
   }
 
   if @turns_left == 0 { return [] }
-  all_cells().filter(cell => refusal(@wedge, cell) is none)
+  all_cells().filter(cell => refusal(@pairing, @wedge, cell) is none)
 }
 
 pub fn Game.is_over(self) -> Bool {
-  claim result == (@turns_left == 0 or every cell: Cell { not can_snip(@wedge, cell) })
+  claim result == (@turns_left == 0 or every cell: Cell { not can_snip(@pairing, @wedge, cell) })
 
   @choices().is_empty()
 }
 
 // Makes the snip for the player to move.
 pub fn Game.snip(edit self, cell: Cell) {
-  claim succeeds == (old @turns_left > 0 and can_snip(old @wedge, cell))
+  claim succeeds == (old @turns_left > 0 and can_snip(@pairing, old @wedge, cell))
   claim if fails { self == old self }
 
   // The caller gets the reason that was found, and no other.
   claim if fails Refusal(reason) {
-    if @turns_left == 0 { reason == :game_over } else { refusal(@wedge, cell) == reason }
+    if @turns_left == 0 { reason == :game_over } else { refusal(@pairing, @wedge, cell) == reason }
   }
 
   claim if succeeds {
@@ -157,7 +173,7 @@ pub fn Game.snip(edit self, cell: Cell) {
   }
 
   if @turns_left == 0 { fail Refusal.game_over }
-  if refusal(@wedge, cell) is some(reason) { fail reason }
+  if refusal(@pairing, @wedge, cell) is some(reason) { fail reason }
   @wedge = @wedge.without(cell)
   @to_move = @to_move.rival()
   @turns_left -= 1
@@ -165,11 +181,11 @@ pub fn Game.snip(edit self, cell: Cell) {
 
 // Returns the player with the higher score, or none if they're level.
 pub fn Game.leader(self) -> Player? {
-  spec yours = score(Player.human.sheet(@wedge))
-  spec theirs = score(Player.computer.sheet(@wedge))
+  spec yours = score(Player.human.sheet(@pairing, @wedge))
+  spec theirs = score(Player.computer.sheet(@pairing, @wedge))
   claim (result is some(:human)) == (yours > theirs)
   claim (result is some(:computer)) == (theirs > yours)
 
-  lead = Player.human.score(@wedge) - Player.computer.score(@wedge)
+  lead = Player.human.score(@pairing, @wedge) - Player.computer.score(@pairing, @wedge)
   if lead > 0 { :human } else if lead < 0 { :computer } else { none }
 }

@@ -1,4 +1,4 @@
-import ./helpers { cell, game_after, snipped }
+import ./helpers { cell, game_after, snipped, usual }
 
 test "a snip is refused with its reason" {
   expect game_after("c5 c5") fails :already_gone
@@ -18,11 +18,11 @@ test "the game ends after seven snips each" {
 test "the game ends early if every cell that's left holds a sheet together" {
   kept = snipped("a8 a7 b7 b6 c6 c5 d5 d4").snipped
   wedge = Wedge { snipped: all_cells().filter(cell => not kept.has(cell)) }
-  expect Game { wedge, to_move: :human, turns_left: 2 }.is_over()
+  expect Game { pairing: usual, wedge, to_move: :human, turns_left: 2 }.is_over()
 }
 
 test "a game can't start broken or with a lead" {
-  expect Game.start(snipped(each("a2", "a4")), :human) is none
+  expect Game.start(usual, snipped(each("a2", "a4")), :human) is none
 }
 
 test "the higher score leads" {
@@ -31,8 +31,14 @@ test "the higher score leads" {
   expect game_after("a5").leader() == :computer
 }
 
-test "a dealt game can be played to its last turn" (seed: u32, first: Player) {
-  var rng = random.new(seed), game = Game.deal(edit rng, first)
+test "the lead and the refusals change sides with the folds" {
+  swapped = Pairing { human: :bottom, computer: :left }
+  expect game_after("c8", swapped).leader() == :computer
+  expect game_after("a1 a2 a3 a4 a5 a6 a7 a8", swapped) fails :breaks(:computer)
+}
+
+test "a dealt game can be played to its last turn" (seed: u32, pairing: Pairing, first: Player) {
+  var rng = random.new(seed), game = Game.deal(edit rng, pairing, first)
   expect game.wedge.snipped.size == 3
   while rng.choice(game.choices()) is some(cell) { game.snip(cell) }
   expect game.turns_left == 0 and game.to_move == first and Set.of(game.wedge.snipped).size == 17

@@ -1,5 +1,19 @@
-import ./game { Game }
+import ./game { Game, Pairing }
+import ./sheet { Fold }
 import ./wedge { Cell, Wedge }
+
+pub const usual = Pairing { human: :left, computer: :bottom }
+
+pub fn all_pairings() -> List<Pairing> {
+  var pairings = List<Pairing>()
+  for human in Fold.all {
+    for computer in Fold.all {
+      if human != computer { pairings.push(Pairing { human, computer }) }
+    }
+  }
+
+  pairings
+}
 
 pub fn cell(name: Str) -> Cell {
   Cell.from_name(name) else panic("the test names a real cell")
@@ -9,8 +23,8 @@ pub fn cell(name: Str) -> Cell {
 pub fn snipped(names: Str) -> Wedge { Wedge { snipped: names.words().map(name => cell(name)) } }
 
 // Returns the game after these snips, from a blank wedge with the human first.
-pub fn game_after(names: Str) -> Game {
-  var game = Game.start(Wedge {}, :human) else panic("a blank wedge is whole and level")
+pub fn game_after(names: Str, pairing: Pairing = usual) -> Game {
+  var game = Game.start(pairing, Wedge {}, :human) else panic("a blank wedge is whole and level")
   for name in names.words() { game.snip(cell(name)) }
   game
 }

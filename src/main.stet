@@ -1,6 +1,7 @@
 import cli
 import io
 import ./computer { Level }
+import ./game { Pairing }
 import ./session { Session }
 
 // One Wedge, Two Snowflakes: a paper-cutting duel against the computer.
@@ -14,8 +15,9 @@ Options is cli.Cli { level as "--level", seed as "--seed N" }
 
 fn play(options: Options) {
   seed = options.seed else u32(Random.below(1_000_000))
+  pairing = Pairing { human: :left, computer: :bottom }
   var session =
-    Session(seed, options.level, if options.computer_first { :computer } else { :human })
+    Session(seed, options.level, pairing, if options.computer_first { :computer } else { :human })
   Console.print("ONE WEDGE, TWO SNOWFLAKES (seed {seed}, {options.level.name})\n")
   Console.print(session.open())
 

@@ -1,7 +1,7 @@
 // A game as a conversation: it takes the lines that the player types, and returns what to print.
 import random
 import ./computer { Level, is_best_snip }
-import ./game { Game, Player, can_snip, snips_each }
+import ./game { Game, Pairing, Player, can_snip, snips_each }
 import ./score { Kind }
 import ./view
 import ./wedge { Cell, Wedge }
@@ -55,35 +55,38 @@ fn parse(line: Str) -> Command? {
 // The computer's turn came on this wedge, and `after` is the game once it's done. It makes exactly
 // one allowed snip, a best one for its level, or none if the game is over.
 spec fn computer_has_played(wedge: Wedge, turns_left: Int, level: Level, after: Game) -> Bool {
-  if turns_left == 0 or every cell: Cell { not can_snip(wedge, cell) } {
+  if turns_left == 0 or every cell: Cell { not can_snip(after.pairing, wedge, cell) } {
     return after.wedge == wedge and after.turns_left == turns_left
   }
 
   after.wedge.snipped.last() is some(cell)
     and after.wedge.snipped == wedge.snipped + [cell]
     and after.turns_left == turns_left - 1
-    and can_snip(wedge, cell)
-    and is_best_snip(cell, wedge, :computer, min(level.depth, turns_left))
+    and can_snip(after.pairing, wedge, cell)
+    and is_best_snip(cell, after.pairing, wedge, :computer, min(level.depth, turns_left))
 }
 
 pub type Session { game: Game, level: Level, rng: random.Rng, has_quit: Bool = false }
-  claim every method { @level == old @level }
+  claim every method { @level == old @level and @game.pairing == old @game.pairing }
 
 // The player named this cell. An allowed snip takes just that cell, and then the computer has its
 // turn. A refused one changes nothing.
 spec fn snip_is_answered(before: Session, cell: Cell, after: Session) -> Bool {
   game = before.game
-  if game.turns_left == 0 or not can_snip(game.wedge, cell) { return identical(after, before) }
+  if game.turns_left == 0 or not can_snip(game.pairing, game.wedge, cell) {
+    return identical(after, before)
+  }
+
   after.has_quit == before.has_quit
     and computer_has_played(game.wedge.without(cell), game.turns_left - 1, before.level, after.game)
 }
 
-pub fn Session.new(seed: u32, level: Level, first: Player) -> Session {
+pub fn Session.new(seed: u32, level: Level, pairing: Pairing, first: Player) -> Session {
   claim result.level == level and result.game.to_move == first and not result.has_quit
-  claim result.game.is_freshly_dealt()
+  claim result.game.is_freshly_dealt() and result.game.pairing == pairing
 
   var rng = random.new(seed)
-  game = Game.deal(edit rng, first)
+  game = Game.deal(edit rng, pairing, first)
   Session { game, level, rng }
 }
 
@@ -143,19 +146,19 @@ fn Session.snip(edit self, cell: Cell) -> Text {
 
   before = @game.wedge
   @game.snip(cell) catch reason { return @ask(view.refusal(cell, reason)) }
-  "You snip {cell.name()}.\n{view.effects(before, @game.wedge)}\n{@play_on()}"
+  "You snip {cell.name()}.\n{view.effects(@game.pairing, before, @game.wedge)}\n{@play_on()}"
 }
 
 fn Session.preview(self, cell: Cell) -> Text {
   var trial = copy @game
   trial.snip(cell) catch reason { return view.refusal(cell, reason) }
-  "If you snip {cell.name()}:\n{view.effects(@game.wedge, trial.wedge)}"
+  "If you snip {cell.name()}:\n{view.effects(@game.pairing, @game.wedge, trial.wedge)}"
 }
 
 fn Session.suggestion(self) -> Cell? {
   claim match result {
-    some(cell) => can_snip(@game.wedge, cell)
-      and is_best_snip(cell, @game.wedge, @game.to_move, min(4, @game.turns_left))
+    some(cell) => can_snip(@game.pairing, @game.wedge, cell)
+      and is_best_snip(cell, @game.pairing, @game.wedge, @game.to_move, min(4, @game.turns_left))
     none => @game.is_over()
   }
 
@@ -180,7 +183,8 @@ fn Session.play_on(edit self) -> Text {
   if @game.to_move is :computer and computer.choose(@game, @level, edit @rng) is some(cell) {
     before = @game.wedge
     @game.snip(cell) catch _ { panic("the computer only chooses snips that are allowed") }
-    report = "The computer snips {cell.name()}.\n{view.effects(before, @game.wedge)}\n"
+    report =
+      "The computer snips {cell.name()}.\n{view.effects(@game.pairing, before, @game.wedge)}\n"
   }
 
   "{report}\n{if @game.is_over() { view.ending(@game) } else { @ask(view.board(@game)) }}"

@@ -1,11 +1,11 @@
-import ./helpers { cell, game_after, snipped }
+import ./helpers { cell, game_after, snipped, usual }
 import ./score { kind_of }
 import ./sheet { area }
 import ./wedge { all_cells }
 
 // This game starts with e8, a3 and d6 snipped.
 fn opened(first: Player = :human) -> Session {
-  var session = Session(1, :normal, first)
+  var session = Session(1, :normal, usual, first)
   _ = session.open()
   session
 }
@@ -90,14 +90,18 @@ test "a hint looks 4 snips ahead, whatever the session's level" {
 }
 
 test "the computer can go first" {
-  var session = Session(1, :normal, :computer)
+  var session = Session(1, :normal, usual, :computer)
   reply = session.open()
   expect reply.contains("\nThe computer snips ") and reply.ends_with("\nYour snip? (7 left)")
   expect session.game.wedge.snipped.size == 4
 }
 
-test "a whole game has seven snips each, and fits in 80 columns" (seed: u32, first: Player) {
-  var session = Session(seed, :easy, first), rng = random.new(seed)
+test "a whole game has seven snips each, and fits in 80 columns" (
+  seed: u32,
+  pairing: Pairing,
+  first: Player,
+) {
+  var session = Session(seed, :easy, pairing, first), rng = random.new(seed)
   var transcript = session.open()
   while not session.is_finished() {
     cell = rng.choice(all_cells()) else panic("the wedge has cells")
@@ -110,7 +114,7 @@ test "a whole game has seven snips each, and fits in 80 columns" (seed: u32, fir
 }
 
 test "a snip that joins three kinds of hole is reported within 80 columns" {
-  var session = Session(20, :normal, :computer)
+  var session = Session(20, :normal, usual, :computer)
   _ = session.open()
   for name in "b6 h8 g8 b4 a8".words() { _ = session.respond(name) }
   reply = session.respond(each("try c6", "c6"))
@@ -125,7 +129,7 @@ test "a game that runs out of snips ends early, and unfolds" (
 ) {
   kept = snipped("a8 a7 b8 b7 b6 c7 c6 c5 d6 d5 d4 e5").snipped
   wedge = Wedge { snipped: all_cells().filter(cell => not kept.has(cell)) }
-  game = Game.start(wedge, first) else panic("this wedge is whole, and its own mirror image")
+  game = Game.start(usual, wedge, first) else panic("this wedge is whole, and its own mirror image")
   var session = Session { game, level, rng: random.new(seed) }, rng = random.new(seed)
   var reply = session.open()
   while rng.choice(session.game.choices()) is some(cell) { reply = session.respond(cell.name()) }

@@ -1,6 +1,6 @@
 // A wedge in one word, for looking ahead. It works out what unfolding would show, without
 // unfolding. Only the computer's search relies on it, and the game checks each snip for itself.
-import ./game { both_are_whole }
+import ./game { Pairing, Player, both_are_whole }
 import ./regions {
   Hole, HoleSize, Steps, all_paper_is_connected, are_connected, are_joined, find_holes, is_within,
 }
@@ -27,6 +27,10 @@ const whole_wedge: Cells = cells_of(all_cells())
 const left_edge: Cells = cells_of(all_cells().filter(cell => cell.column == 0))
 const bottom_edge: Cells = cells_of(all_cells().filter(cell => cell.row == side - 1))
 const slope: Cells = cells_of(all_cells().filter(cell => cell.row == cell.column))
+
+fn crease_of(fold: Fold) -> Cells {
+  if fold is :left { left_edge } else { bottom_edge }
+}
 
 pub fn first_of(cells: Cells) -> Cells { cells & (~cells +% 1) }
 
@@ -58,16 +62,14 @@ fn first_region(cells: Cells) -> Cells {
 }
 
 // Returns the points for all the holes that one region of the wedge opens into.
-fn points(region: Cells, straight_crease: Cells) -> Int {
+fn points(region: Cells, fold: Fold) -> Int {
   proved require region != 0 and is_subset(region, whole_wedge)
-  proved require straight_crease == left_edge or straight_crease == bottom_edge
-  spec fold = if straight_crease == left_edge { Fold.left } else { Fold.bottom }
   claim result == worth(region, fold)
   claim never panics
 
   proof ones_give_squares(region)
   proof copy_has_its_size(region, fold, 0)
-  copies = match ((region & straight_crease) != 0, (region & slope) != 0) {
+  copies = match ((region & crease_of(fold)) != 0, (region & slope) != 0) {
     (true, true) => 1
     (true, false) | (false, true) => 4
     (false, false) => 8
@@ -93,18 +95,21 @@ pub fn Sketch.of(wedge: Wedge) -> Sketch {
 
 pub fn Sketch.without(self, cells: Cells) -> Sketch { Sketch { paper: @paper & ~cells } }
 
-// Both sheets hold if the paper is connected and still reaches every crease.
+// Both sheets hold if the paper is connected and still reaches every crease. Any two different
+// folds have a crease on all three edges between them, so the answer is the same in every pairing.
 pub fn Sketch.holds_together(self) -> Bool {
-  claim every wedge: Wedge {
-    if @is_of(wedge) { result == both_are_whole(wedge) }
+  claim every pairing: Pairing {
+    every wedge: Wedge {
+      if @is_of(wedge) { result == both_are_whole(pairing, wedge) }
+    }
   } by {
     region = first_region(@paper)
-    sketch_is_paper(self, wedge, :left)
-    one_copy_is_one_piece(region, @paper, unfold(wedge, :left), :left)
+    sketch_is_paper(self, wedge, pairing.human)
+    one_copy_is_one_piece(region, @paper, unfold(wedge, pairing.human), pairing.human)
 
     // The same goes for the other sheet.
-    sketch_is_paper(self, wedge, :bottom)
-    one_copy_is_one_piece(region, @paper, unfold(wedge, :bottom), :bottom)
+    sketch_is_paper(self, wedge, pairing.computer)
+    one_copy_is_one_piece(region, @paper, unfold(wedge, pairing.computer), pairing.computer)
   }
 
   (@paper & left_edge) != 0
@@ -113,39 +118,38 @@ pub fn Sketch.holds_together(self) -> Bool {
     and first_region(@paper) == @paper
 }
 
-// Returns how far the sheet with this fold is ahead of the other.
-pub fn Sketch.lead(self, fold: Fold) -> Int {
-  spec other = if fold is :left { Fold.bottom } else { Fold.left }
+// Returns how far this player's sheet is ahead of the other.
+pub fn Sketch.lead(self, pairing: Pairing, player: Player) -> Int {
   claim every wedge: Wedge {
     if @is_of(wedge) {
-      result == score(unfold(wedge, fold)) - score(unfold(wedge, other))
+      result == player.score(pairing, wedge) - player.rival().score(pairing, wedge)
     }
   } by {
-    sketch_is_paper(self, wedge, fold)
-    worth_is_score(@paper, unfold(wedge, fold), fold)  // The loop adds up each region's worth.
+    sketch_is_paper(self, wedge, pairing.human)
+
+    // The loop adds up each region's worth.
+    worth_is_score(@paper, unfold(wedge, pairing.human), pairing.human)
 
     // The same goes for the other sheet.
-    sketch_is_paper(self, wedge, other)
-    worth_is_score(@paper, unfold(wedge, other), other)
+    sketch_is_paper(self, wedge, pairing.computer)
+    worth_is_score(@paper, unfold(wedge, pairing.computer), pairing.computer)
   }
 
   claim -3 * area <= result <= 3 * area
   claim terminates
   claim never panics
 
-  var rest = whole_wedge & ~@paper, left_lead = 0
+  (fold, other) = (player.fold(pairing), player.rival().fold(pairing))
+  var rest = whole_wedge & ~@paper, lead = 0
   while rest != 0 {
     invariant is_subset(rest, whole_wedge)
-    invariant left_lead + left_margin(rest) == left_margin(whole_wedge & ~@paper)
+    invariant lead + margin(rest, fold, other) == margin(whole_wedge & ~@paper, fold, other)
     decreases rest
 
     region = first_region(rest)
     rest &= ~region
-    left_lead += points(region, left_edge) - points(region, bottom_edge)
+    lead += points(region, fold) - points(region, other)
   }
 
-  match fold {
-    :left => left_lead
-    :bottom => -left_lead
-  }
+  lead
 }

@@ -1,16 +1,19 @@
 import random
-import ./helpers { snipped }
+import ./helpers { all_pairings, snipped }
 import ./regions { is_one_piece }
 import ./score { score }
 import ./sheet { unfold }
 
 fn expect_same_as_unfolding(wedge: Wedge) {
-  left = unfold(wedge, :left)
-  bottom = unfold(wedge, :bottom)
+  holds = Fold.all.map(fold => is_one_piece(unfold(wedge, fold)))
+  scores = Fold.all.map(fold => score(unfold(wedge, fold)))
   sketch = Sketch.of(wedge)
-  expect sketch.holds_together() == (is_one_piece(left) and is_one_piece(bottom))
-  expect sketch.lead(:left) == score(left) - score(bottom)
-  expect sketch.lead(:bottom) == score(bottom) - score(left)
+  for pairing in all_pairings() {
+    (yours, theirs) = (Int(pairing.human), Int(pairing.computer))
+    expect sketch.holds_together() == (holds[yours] and holds[theirs])
+    expect sketch.lead(pairing, :human) == scores[yours] - scores[theirs]
+    expect sketch.lead(pairing, :computer) == scores[theirs] - scores[yours]
+  }
 }
 
 test "a sketch agrees with unfolding, as any wedge is cut away to nothing" (seed: u32) {

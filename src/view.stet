@@ -1,5 +1,5 @@
 // Draws the game as lines of text.
-import ./game { Game, Player, Refusal }
+import ./game { Game, Pairing, Player, Refusal }
 import ./regions { Hole, find_holes }
 import ./score { Kind, kind_of }
 import ./sheet { Sheet, width }
@@ -84,9 +84,9 @@ table owner(player: Player) -> Str {
   :computer => "Computer's"
 }
 
-fn snowflake(wedge: Wedge, player: Player, picture: fn(Sheet) -> List<Text>) -> List<Text> {
-  sheet = player.sheet(wedge)
-  heading: List<Text> = ["{owner(player)}: {player.score(wedge)}"]
+fn snowflake(game: Game, player: Player, picture: fn(Sheet) -> List<Text>) -> List<Text> {
+  sheet = player.sheet(game.pairing, game.wedge)
+  heading: List<Text> = ["{owner(player)}: {player.score(game.pairing, game.wedge)}"]
   heading + picture(sheet) + tally(sheet)
 }
 
@@ -101,23 +101,17 @@ fn beside(left: [Text], right: [Text], column: Int) -> List<Text> {
 // Shows the wedge beside both snowflakes as they would open now.
 pub fn board(game: Game) -> Text {
   heading: List<Text> = ["The wedge"]
-  snowflakes = beside(
-    snowflake(game.wedge, :human, small_picture),
-    snowflake(game.wedge, :computer, small_picture),
-    26,
-  )
+  snowflakes =
+    beside(snowflake(game, :human, small_picture), snowflake(game, :computer, small_picture), 26)
   beside(heading + wedge_picture(game), snowflakes, 26).join("\n")
 }
 
 // Shows both snowflakes at full size, and says who won.
 pub fn ending(game: Game) -> Text {
-  snowflakes = beside(
-    snowflake(game.wedge, :human, large_picture),
-    snowflake(game.wedge, :computer, large_picture),
-    40,
-  )
-  yours = Player.human.score(game.wedge)
-  theirs = Player.computer.score(game.wedge)
+  snowflakes =
+    beside(snowflake(game, :human, large_picture), snowflake(game, :computer, large_picture), 40)
+  yours = Player.human.score(game.pairing, game.wedge)
+  theirs = Player.computer.score(game.pairing, game.wedge)
   verdict = match game.leader() {
     some(:human) => "You win, {yours} to {theirs}!"
     some(:computer) => "The computer wins, {theirs} to {yours}."
@@ -135,23 +129,23 @@ fn listed(holes: [Hole]) -> Text {
   if counts.is_empty() { last } else { "{counts.join(", ")} and {last}" }
 }
 
-fn effect_on(player: Player, before: Wedge, after: Wedge) -> Text {
-  had = find_holes(player.sheet(before))
-  has = find_holes(player.sheet(after))
+fn effect_on(player: Player, pairing: Pairing, before: Wedge, after: Wedge) -> Text {
+  had = find_holes(player.sheet(pairing, before))
+  has = find_holes(player.sheet(pairing, after))
   lost = had.filter(hole => not has.has(hole))
   made = has.filter(hole => not had.has(hole))
 
   // The holes that one snip makes are mirror images, so they're all the same size.
   size = made.first()?.size else panic("a snip opens or widens a hole")
   origin = if lost.is_empty() { "" } else { ", from {listed(lost)}" }
-  gain = player.score(after) - player.score(before)
+  gain = player.score(pairing, after) - player.score(pairing, before)
   signed = if gain >= 0 { "+{gain}" } else { "{gain}" }
   "  {owner(player).pad_end(10)} {signed.pad_start(4)}  {listed(made)} of size {size}{origin}"
 }
 
 // Says what one snip did to each snowflake.
-pub fn effects(before: Wedge, after: Wedge) -> Text {
-  "{effect_on(:human, before, after)}\n{effect_on(:computer, before, after)}"
+pub fn effects(pairing: Pairing, before: Wedge, after: Wedge) -> Text {
+  "{effect_on(:human, pairing, before, after)}\n{effect_on(:computer, pairing, before, after)}"
 }
 
 pub fn refusal(cell: Cell, reason: Refusal) -> Text {

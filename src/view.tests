@@ -1,5 +1,5 @@
 import random
-import ./helpers { cell, game_after, snipped }
+import ./helpers { cell, game_after, snipped, usual }
 import ./sheet { unfold }
 import ./sketch { Sketch }
 import ./wedge { all_cells }
@@ -21,19 +21,19 @@ test "the board shows the wedge, both snowflakes and how their scores add up" {
 }
 
 test "a snip's effects name the holes that it makes and merges" {
-  expect effects(snipped(""), snipped("a5")) == """
+  expect effects(usual, snipped(""), snipped("a5")) == """
       Yours        +8  4 pinholes of size 2
       Computer's  +16  8 pinholes of size 1
     """
-  expect effects(snipped("a3 a5 b5"), snipped("a3 a5 b5 a4")) == """
+  expect effects(usual, snipped("a3 a5 b5"), snipped("a3 a5 b5 a4")) == """
       Yours       +24  4 windows of size 8, from 4 pinholes and 4 petals
       Computer's   +8  8 petals of size 4, from 16 pinholes
     """
-  expect effects(snipped("a1 a2"), snipped("a1 a2 b2")) == """
+  expect effects(usual, snipped("a1 a2"), snipped("a1 a2 b2")) == """
       Yours        +0  1 gash of size 16, from 1 gash
       Computer's   +0  4 petals of size 4, from 4 petals
     """
-  expect effects(snipped("a1"), snipped("a1 a2"))
+  expect effects(usual, snipped("a1"), snipped("a1 a2"))
     .starts_with("  Yours        -2  1 gash of size 12")
 }
 
@@ -51,13 +51,15 @@ fn branches(wedge: Wedge, last: Cell) -> List<Cell> {
 }
 
 // Random play seldom joins several holes, so this grows them around the snip that will.
-test "a snip's effects fit in 80 columns, whatever holes it joins" (seed: u32) {
+test "a snip's effects fit in 80 columns, whatever holes it joins" (seed: u32, pairing: Pairing) {
   var rng = random.new(seed)
   for last in all_cells() {
     var wedge = Wedge {}
     while rng.choice(branches(wedge, last)) is some(cell) {
       wedge = wedge.without(cell)
-      for line in effects(wedge, wedge.without(last)).lines() { expect line.char_count() <= 80 }
+      for line in effects(pairing, wedge, wedge.without(last)).lines() {
+        expect line.char_count() <= 80
+      }
     }
   }
 }

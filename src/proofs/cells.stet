@@ -9,10 +9,6 @@ spec fn is_on_crease(fold: Fold, cell: Int) -> Bool {
   if fold is :left { cell % side == 0 } else { cell / side == side - 1 }
 }
 
-spec fn crease_of(fold: Fold) -> Cells {
-  if fold is :left { left_edge } else { bottom_edge }
-}
-
 spec fn are_neighbors(a: Int, b: Int) -> Bool {
   (a % side - b % side).abs() + (a / side - b / side).abs() == 1
 }

@@ -8,15 +8,15 @@ spec fn total_worth(cells: Cells, fold: Fold) -> Int {
   worth(first_region(cells), fold) + total_worth(cells & ~first_region(cells), fold)
 }
 
-// How much more these cells earn on the sheet whose crease is on the left.
-spec fn left_margin(cells: Cells) -> Int {
+// How much more these cells earn with this fold than with the other.
+spec fn margin(cells: Cells, fold: Fold, other: Fold) -> Int {
   claim if is_subset(cells, whole_wedge) { -3 * area <= result <= 3 * area } by {
-    worth_is_limited(cells, :left)
-    worth_is_limited(cells, :bottom)
+    worth_is_limited(cells, fold)
+    worth_is_limited(cells, other)
     squares_fit(cells)
   }
 
-  total_worth(cells, :left) - total_worth(cells, :bottom)
+  total_worth(cells, fold) - total_worth(cells, other)
 }
 
 // This is what `find_holes` claims of its result.
