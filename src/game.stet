@@ -2,7 +2,7 @@
 import random
 import ./regions { all_paper_is_connected, is_one_piece }
 import ./score { score }
-import ./sheet { Fold, Sheet, unfold }
+import ./sheet { Fold, Sheet, fill_under, unfold }
 import ./wedge { Cell, Wedge, all_cells }
 
 pub const snips_each = 7
@@ -36,11 +36,11 @@ pub fn Player.sheet(self, pairing: Pairing, wedge: Wedge) -> Sheet {
   // It opens along the edge that its owner's fold is named for. This spells the squares out, so
   // that it doesn't take a fold's name on trust.
   claim every cell: Cell {
-    (x, y, is_gone) = (cell.column, cell.row, wedge.snipped.has(cell))
+    (x, y, fill) = (cell.column, cell.row, fill_under(wedge, cell))
     owned = if self is :human { pairing.human } else { pairing.computer }
     match owned {
-      :left => result.is_cut(8 + x, 8 + y) == is_gone and result.is_cut(7 - x, 8 + y) == is_gone
-      :bottom => result.is_cut(x, y) == is_gone and result.is_cut(x, 15 - y) == is_gone
+      :left => result.at(8 + x, 8 + y) == fill and result.at(7 - x, 8 + y) == fill
+      :bottom => result.at(x, y) == fill and result.at(x, 15 - y) == fill
     }
   }
 

@@ -3,9 +3,9 @@ import ./sheet { Sheet, Square, area, width }
 
 part proofs/regions
 
-// Two squares share a side, and are both paper or both cut out.
+// Two squares share a side, and are both paper, both cut out or both blank.
 pub spec fn are_joined(sheet: Sheet, a: Square, b: Square) -> Bool {
-  sheet.cut[a] == sheet.cut[b]
+  sheet.fills[a] == sheet.fills[b]
     and (a % width - b % width).abs() + (a / width - b / width).abs() == 1
 }
 
@@ -26,9 +26,9 @@ pub spec fn are_connected(sheet: Sheet, from: Square, to: Square) -> Bool {
 }
 
 pub spec fn all_paper_is_connected(sheet: Sheet) -> Bool {
-  (any square in 0..area { not sheet.cut[square] }) and every a in 0..area {
+  (any square in 0..area { sheet.fills[square] is :paper }) and every a in 0..area {
     every b in 0..area {
-      if not sheet.cut[a] and not sheet.cut[b] { are_connected(sheet, a, b) }
+      if sheet.fills[a] is :paper and sheet.fills[b] is :paper { are_connected(sheet, a, b) }
     }
   }
 }
@@ -53,7 +53,7 @@ fn share_label(sheet: Sheet, edit labels: Labels, a: Square, b: Square) -> Bool 
 
   claim if result { labels.sum() < (old labels).sum() }
 
-  if sheet.cut[a] != sheet.cut[b] or labels[a] == labels[b] { return false }
+  if sheet.fills[a] != sheet.fills[b] or labels[a] == labels[b] { return false }
   proof extend_walk(sheet, labels[a], a, b)
   lower = min(labels[a], labels[b])
   labels[a] = lower
@@ -111,9 +111,9 @@ pub fn is_one_piece(sheet: Sheet) -> Bool {
   claim result == all_paper_is_connected(sheet)
 
   labels = label_regions(sheet)
-  first = sheet.cut.find(false) else return false
+  first = sheet.fills.find(:paper) else return false
   for square in 0..area {
-    if not sheet.cut[square] and labels[square] != labels[first] { return false }
+    if sheet.fills[square] is :paper and labels[square] != labels[first] { return false }
   }
 
   true
@@ -128,7 +128,7 @@ pub type HoleSize = Int where 1 <= it <= area
 pub fn find_holes(sheet: Sheet) -> List<Hole> {
   // Every square that's cut out is in a hole.
   claim every square in 0..area {
-    if sheet.cut[square] {
+    if sheet.fills[square] is :cut {
       any hole in result { are_connected(sheet, hole.first, square) }
     }
   }
@@ -140,7 +140,7 @@ pub fn find_holes(sheet: Sheet) -> List<Hole> {
 
   // Each is cut out, and has the size of all that it's connected to.
   claim every hole in result {
-    sheet.cut[hole.first]
+    sheet.fills[hole.first] is :cut
       and hole.size == range_list(0, area).count(square => are_connected(sheet, hole.first, square))
   }
 
@@ -152,15 +152,15 @@ pub fn find_holes(sheet: Sheet) -> List<Hole> {
   for first in 0..area {
     invariant every hole in holes { hole.first < first and labels[hole.first] == hole.first }
 
-    if sheet.cut[first] and labels[first] == first {
+    if sheet.fills[first] is :cut and labels[first] == first {
       holes.push(Hole { first, size: labels.count(label => label == first) })
     }
   }
 
-  prove every square in 0..area { sheet.cut[labels[square]] == sheet.cut[square] } by {
+  prove every square in 0..area { sheet.fills[labels[square]] == sheet.fills[square] } by {
     prove every steps: Steps {
       if is_within(sheet, labels[square], square, steps.count) {
-        sheet.cut[labels[square]] == sheet.cut[square]
+        sheet.fills[labels[square]] == sheet.fills[square]
       }
     } by {
       walk_keeps_kind(sheet, labels[square], square, steps.count)

@@ -1,5 +1,5 @@
 import ./helpers { snipped }
-import ./sheet { Fold, unfold }
+import ./sheet { Fill, Fold, unfold }
 
 fn holds(names: Str, fold: Fold) -> Bool { is_one_piece(unfold(snipped(names), fold)) }
 
@@ -19,7 +19,9 @@ test "a sheet falls apart when one of its own creases is cut away" {
   expect not holds("a1 b2 c3 d4 e5 f6 g7 h8", each(Fold.all))
 }
 
-test "no paper at all isn't a piece" { expect not is_one_piece(Sheet { cut: [true; area] }) }
+test "no paper at all isn't a piece" {
+  expect not is_one_piece(Sheet { fills: [each(Fill.cut, Fill.blank); area] })
+}
 
 fn hole_sizes(names: Str, fold: Fold) -> List<Int> {
   find_holes(unfold(snipped(names), fold)).map(hole => Int(hole.size))
@@ -41,3 +43,15 @@ test "holes that touch at a corner are two" {
 }
 
 expect hole_sizes("", :left).is_empty()
+
+test "blank squares aren't holes or paper, and don't join either" {
+  var fills = [Fill.blank; area]
+  fills[0] = :cut
+  fills[2] = :cut
+  fills[4] = :paper
+  expect find_holes(Sheet { fills }) == [Hole { first: 0, size: 1 }, Hole { first: 2, size: 1 }]
+  expect is_one_piece(Sheet { fills })
+
+  fills[6] = :paper
+  expect not is_one_piece(Sheet { fills })
+}

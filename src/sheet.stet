@@ -19,9 +19,17 @@ pub table Fold | offset: Int {
   bottom       | 0
 }
 
-pub data Sheet { cut: [Bool; area] }
+// A blank square is in the frame, but was never part of the sheet.
+pub type Fill = paper | cut | blank
 
-pub fn Sheet.is_cut(self, x: Coordinate, y: Coordinate) -> Bool { @cut[square_at(x, y)] }
+pub data Sheet { fills: [Fill; area] }
+
+pub fn Sheet.at(self, x: Coordinate, y: Coordinate) -> Fill { @fills[square_at(x, y)] }
+
+// What each square under this cell should be.
+pub spec fn fill_under(wedge: Wedge, cell: Cell) -> Fill {
+  if wedge.snipped.has(cell) { :cut } else { :paper }
+}
 
 // Counts the squares between this one and the crease down the middle of the sheet.
 fn from_middle(at: Coordinate) -> Line {
@@ -41,27 +49,28 @@ pub fn cell_over(fold: Fold, x: Coordinate, y: Coordinate) -> Cell {
 pub fn unfold(wedge: Wedge, fold: Fold) -> Sheet {
   // One eighth of the sheet is the wedge itself.
   claim every cell: Cell {
-    result.is_cut(fold.offset + cell.column, fold.offset + cell.row) == wedge.snipped.has(cell)
+    result.at(fold.offset + cell.column, fold.offset + cell.row) == fill_under(wedge, cell)
   }
 
   // Each crease is a mirror, which settles the other seven eighths.
   claim every x in 0..width {
     every y in 0..width {
-      result.is_cut(x, y) == result.is_cut(width - 1 - x, y)
-        and result.is_cut(x, y) == result.is_cut(x, width - 1 - y)
-        and result.is_cut(x, y) == result.is_cut(y, x)
+      result.at(x, y) == result.at(width - 1 - x, y)
+        and result.at(x, y) == result.at(x, width - 1 - y)
+        and result.at(x, y) == result.at(y, x)
     }
   }
 
   // The same, a square at a time, which is the form that the sketch's proofs use.
   claim every square in 0..area {
-    result.cut[square] == wedge.snipped.has(cell_over(fold, square % width, square / width))
+    result.fills[square] == fill_under(wedge, cell_over(fold, square % width, square / width))
   }
 
-  var cut = [false; area]
+  var fills = [Fill.blank; area]
   for square in 0..area {
-    cut[square] = wedge.is_snipped(cell_over(fold, square % width, square / width))
+    cell = cell_over(fold, square % width, square / width)
+    fills[square] = if wedge.is_snipped(cell) { :cut } else { :paper }
   }
 
-  Sheet { cut }
+  Sheet { fills }
 }

@@ -6,7 +6,7 @@ fn cut_squares(names: Str, fold: Fold) -> List<(Int, Int)> {
   var found = List<(Int, Int)>()
   for y in 0..width {
     for x in 0..width {
-      if sheet.is_cut(x, y) { found.push((x, y)) }
+      if sheet.at(x, y) is :cut { found.push((x, y)) }
     }
   }
 

@@ -5,7 +5,7 @@ import ./regions {
   Hole, HoleSize, Steps, all_paper_is_connected, are_connected, are_joined, find_holes, is_within,
 }
 import ./score { kind_of, score }
-import ./sheet { Fold, Sheet, Square, area, cell_over, unfold, width }
+import ./sheet { Fill, Fold, Sheet, Square, area, cell_over, unfold, width }
 import ./wedge { Cell, Wedge, all_cells, side }
 
 part proofs/cells, proofs/eighths, proofs/copies, proofs/sizes, proofs/points

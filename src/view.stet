@@ -2,7 +2,7 @@
 import ./game { Game, Pairing, Player, Refusal }
 import ./regions { Hole, find_holes }
 import ./score { Kind, kind_of }
-import ./sheet { Sheet, width }
+import ./sheet { Fill, Sheet, width }
 import ./wedge { Cell, Wedge, column_letter, side }
 
 // A character is about twice as tall as it's wide, so each square takes two.
@@ -11,7 +11,7 @@ pub fn large_picture(sheet: Sheet) -> List<Text> {
   for y in 0..width {
     var line = ""
     for x in 0..width {
-      line.add(if sheet.is_cut(x, y) { "  " } else { "██" })
+      line.add(if sheet.at(x, y) is :paper { "██" } else { "  " })
     }
 
     lines.push(line)
@@ -20,11 +20,11 @@ pub fn large_picture(sheet: Sheet) -> List<Text> {
   lines
 }
 
-table half_blocks(is_top_cut: Bool, is_bottom_cut: Bool) -> Str {
-  false | false => "█"
-  false | true  => "▀"
-  true  | false => "▄"
-  true  | true  => " "
+table half_blocks(top: Fill, bottom: Fill) -> Str {
+  :paper | :paper => "█"
+  :paper | _      => "▀"
+  _      | :paper => "▄"
+  _      | _      => " "
 }
 
 // Each character shows two squares, one above the other.
@@ -32,9 +32,7 @@ fn small_picture(sheet: Sheet) -> List<Text> {
   var lines = List<Text>()
   for y in 0..width by 2 {
     var line = ""
-    for x in 0..width {
-      line.add(half_blocks(sheet.is_cut(x, y), sheet.is_cut(x, y + 1)))
-    }
+    for x in 0..width { line.add(half_blocks(sheet.at(x, y), sheet.at(x, y + 1))) }
 
     lines.push(line)
   }

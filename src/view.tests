@@ -78,13 +78,15 @@ test "a refusal says whose snowflake would break" {
 
 // Reads the squares back from a picture's lines, starting at this column.
 fn read_large(lines: [Str], column: Int) -> Sheet {
-  var cut = [false; width * width]
+  var fills = [Fill.paper; width * width]
   for y in 0..width {
     chars = lines[y].pad_end(80).char_list()
-    for x in 0..width { cut[y * width + x] = chars[column + 2 * x] == ' ' }
+    for x in 0..width {
+      if chars[column + 2 * x] == ' ' { fills[y * width + x] = :cut }
+    }
   }
 
-  Sheet { cut }
+  Sheet { fills }
 }
 
 test "the ending draws each player's own sheet" {

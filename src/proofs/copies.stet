@@ -24,10 +24,10 @@ spec fn is_in_copy(region: Cells, fold: Fold, number: Int, square: Square) -> Bo
 }
 
 // These cells are all paper or all cut out, and include each region that they have any of.
-spec fn are_regions(cells: Cells, sheet: Sheet, fold: Fold, is_cut: Bool) -> Bool {
+spec fn are_regions(cells: Cells, sheet: Sheet, fold: Fold, fill: Fill) -> Bool {
   is_subset(cells, whole_wedge) and every a in 0..area {
     if has(cells, over(fold, a)) {
-      sheet.cut[a] == is_cut and every b in 0..area {
+      sheet.fills[a] == fill and every b in 0..area {
         if are_joined(sheet, a, b) { has(cells, over(fold, b)) }
       }
     }
@@ -73,12 +73,12 @@ proof fn walk_stays_in_copy(
   region: Cells,
   sheet: Sheet,
   fold: Fold,
-  is_cut: Bool,
+  fill: Fill,
   from: Square,
   to: Square,
   steps: Int,
 ) {
-  require are_regions(region, sheet, fold, is_cut), has(region, over(fold, from))
+  require are_regions(region, sheet, fold, fill), has(region, over(fold, from))
   require is_within(sheet, from, to, steps)
   claim is_in_copy(region, fold, copy_at(region, fold, from), to)
   decreases steps
@@ -89,7 +89,7 @@ proof fn walk_stays_in_copy(
         is_in_copy(region, fold, copy_at(region, fold, from), to)
       }
     } by {
-      walk_stays_in_copy(region, sheet, fold, is_cut, from, last, steps - 1)
+      walk_stays_in_copy(region, sheet, fold, fill, from, last, steps - 1)
       step_stays_in_copy(region, fold, last, to)
     }
   }
@@ -100,12 +100,12 @@ proof fn spread_opens(
   cells: Cells,
   sheet: Sheet,
   fold: Fold,
-  is_cut: Bool,
+  fill: Fill,
   eighth: Eighth,
   cell: Int,
   steps: Int,
 ) {
-  require are_regions(cells, sheet, fold, is_cut), has(spread(cells, steps), cell)
+  require are_regions(cells, sheet, fold, fill), has(spread(cells, steps), cell)
   require is_cell(lowest(cells)), is_cell(cell)
   claim are_connected(sheet, under(fold, lowest(cells), eighth), under(fold, cell, eighth))
   decreases steps
@@ -121,7 +121,7 @@ proof fn spread_opens(
   sets_have(earlier, cells, last)
   sets_have(cells, whole_wedge, last)
   edges_have(fold, last)
-  spread_opens(cells, sheet, fold, is_cut, eighth, last, steps - 1)
+  spread_opens(cells, sheet, fold, fill, eighth, last, steps - 1)
   if last != cell {
     sets_have(spread(cells, steps), cells, cell)
     cell_folds_back(fold, last, eighth)
@@ -146,12 +146,12 @@ proof fn walk_crosses_crease(
   region: Cells,
   sheet: Sheet,
   fold: Fold,
-  is_cut: Bool,
+  fill: Fill,
   root: Int,
   a: Eighth,
   b: Eighth,
 ) {
-  require are_regions(region, sheet, fold, is_cut), is_rooted(region, sheet, fold, root)
+  require are_regions(region, sheet, fold, fill), is_rooted(region, sheet, fold, root)
 
   spec by_slope = reaches_slope(region) and share_slope(a, b)
 
@@ -181,39 +181,39 @@ proof fn walk_goes_around(
   region: Cells,
   sheet: Sheet,
   fold: Fold,
-  is_cut: Bool,
+  fill: Fill,
   root: Int,
   to: Eighth,
 ) {
-  require are_regions(region, sheet, fold, is_cut), is_rooted(region, sheet, fold, root)
+  require are_regions(region, sheet, fold, fill), is_rooted(region, sheet, fold, root)
   require reaches_slope(region), reaches_crease(region, fold)
   claim are_connected(sheet, under(fold, root, 0), under(fold, root, to))
   decreases to
 
-  walk_crosses_crease(region, sheet, fold, is_cut, root, max(to - 1, 0), to)
-  if to > 0 { walk_goes_around(region, sheet, fold, is_cut, root, to - 1) }
+  walk_crosses_crease(region, sheet, fold, fill, root, max(to - 1, 0), to)
+  if to > 0 { walk_goes_around(region, sheet, fold, fill, root, to - 1) }
 }
 
 proof fn copy_is_connected(
   region: Cells,
   sheet: Sheet,
   fold: Fold,
-  is_cut: Bool,
+  fill: Fill,
   root: Int,
   a: Square,
   b: Square,
 ) {
-  require are_regions(region, sheet, fold, is_cut), is_rooted(region, sheet, fold, root)
+  require are_regions(region, sheet, fold, fill), is_rooted(region, sheet, fold, root)
   require has(region, over(fold, a)), is_in_copy(region, fold, copy_at(region, fold, a), b)
   claim are_connected(sheet, a, b)
 
   (root_a, root_b) = (under(fold, root, eighth_of(a)), under(fold, root, eighth_of(b)))
   if reaches_slope(region) and reaches_crease(region, fold) {
-    walk_goes_around(region, sheet, fold, is_cut, root, eighth_of(a))
-    walk_goes_around(region, sheet, fold, is_cut, root, eighth_of(b))
+    walk_goes_around(region, sheet, fold, fill, root, eighth_of(a))
+    walk_goes_around(region, sheet, fold, fill, root, eighth_of(b))
     regions.connected_through(sheet, under(fold, root, 0), root_a, root_b)
   } else if eighth_of(a) != eighth_of(b) {
-    walk_crosses_crease(region, sheet, fold, is_cut, root, eighth_of(a), eighth_of(b))
+    walk_crosses_crease(region, sheet, fold, fill, root, eighth_of(a), eighth_of(b))
   }
 
   square_opens_again(fold, a)
@@ -224,9 +224,9 @@ proof fn copy_is_connected(
 }
 
 // This is the lemma that both of the sketch's answers rest on.
-proof fn first_region_opens(region: Cells, cells: Cells, sheet: Sheet, fold: Fold, is_cut: Bool) {
-  require cells != 0, is_first_region(region, cells), are_regions(cells, sheet, fold, is_cut)
-  claim are_regions(region, sheet, fold, is_cut)
+proof fn first_region_opens(region: Cells, cells: Cells, sheet: Sheet, fold: Fold, fill: Fill) {
+  require cells != 0, is_first_region(region, cells), are_regions(cells, sheet, fold, fill)
+  claim are_regions(region, sheet, fold, fill)
   claim opens_into_copies(region, sheet, fold)
 
   prove is_subset(region, whole_wedge)
@@ -255,7 +255,7 @@ proof fn first_region_opens(region: Cells, cells: Cells, sheet: Sheet, fold: Fol
         }
       }
     } by {
-      spread_opens(cells, sheet, fold, is_cut, eighth, cell, steps.count)
+      spread_opens(cells, sheet, fold, fill, eighth, cell, steps.count)
     }
   }
 
@@ -267,7 +267,7 @@ proof fn first_region_opens(region: Cells, cells: Cells, sheet: Sheet, fold: Fol
     }
   } by {
     if is_in_copy(region, fold, copy_at(region, fold, a), b) {
-      copy_is_connected(region, sheet, fold, is_cut, root, a, b)
+      copy_is_connected(region, sheet, fold, fill, root, a, b)
     }
 
     prove every steps: Steps {
@@ -275,15 +275,16 @@ proof fn first_region_opens(region: Cells, cells: Cells, sheet: Sheet, fold: Fol
         is_in_copy(region, fold, copy_at(region, fold, a), b)
       }
     } by {
-      walk_stays_in_copy(region, sheet, fold, is_cut, a, b, steps.count)
+      walk_stays_in_copy(region, sheet, fold, fill, a, b, steps.count)
     }
   }
 }
 
 // This sheet has paper under just these cells.
 spec fn is_paper_of(paper: Cells, sheet: Sheet, fold: Fold) -> Bool {
-  is_subset(paper, whole_wedge)
-    and every square in 0..area { sheet.cut[square] != has(paper, over(fold, square)) }
+  is_subset(paper, whole_wedge) and every square in 0..area {
+    sheet.fills[square] == if has(paper, over(fold, square)) { Fill.paper } else { Fill.cut }
+  }
 }
 
 proof fn sketch_is_paper(sketch: Sketch, wedge: Wedge, fold: Fold) {
@@ -298,13 +299,13 @@ proof fn one_copy_is_one_piece(region: Cells, paper: Cells, sheet: Sheet, fold: 
 
   if paper == 0 { return }
 
-  first_region_opens(region, paper, sheet, fold, false)
+  first_region_opens(region, paper, sheet, fold, :paper)
   cell = lowest(region)
   sets_have(region, paper, cell)
   edges_have(fold, cell)
   cell_folds_back(fold, cell, 0)
   here = under(fold, cell, 0)
-  prove not sheet.cut[here]
+  prove sheet.fills[here] is :paper
   if region != paper {
     other = lowest(paper & ~region)
     sets_have(paper, region, other)
@@ -317,7 +318,7 @@ proof fn one_copy_is_one_piece(region: Cells, paper: Cells, sheet: Sheet, fold: 
   } else if not (reaches_crease(paper, fold) and reaches_slope(paper)) {
     // So is another copy, on the far side of the sheet.
     cell_folds_back(fold, cell, 4)
-    prove not sheet.cut[under(fold, cell, 4)]
+    prove sheet.fills[under(fold, cell, 4)] is :paper
       and not are_connected(sheet, here, under(fold, cell, 4))
   }
 }

@@ -22,7 +22,7 @@ spec fn margin(cells: Cells, fold: Fold, other: Fold) -> Int {
 // This is what `find_holes` claims of its result.
 spec fn are_holes(holes: [Hole], sheet: Sheet) -> Bool {
   (every square in 0..area {
-    if sheet.cut[square] {
+    if sheet.fills[square] is :cut {
       any hole in holes { are_connected(sheet, hole.first, square) }
     }
   })
@@ -30,7 +30,7 @@ spec fn are_holes(holes: [Hole], sheet: Sheet) -> Bool {
       every i in 0..j { not are_connected(sheet, holes[i].first, holes[j].first) }
     })
     and every hole in holes {
-      sheet.cut[hole.first]
+      sheet.fills[hole.first] is :cut
         and hole.size
           == range_list(0, area).count(square => are_connected(sheet, hole.first, square))
     }
@@ -46,7 +46,7 @@ spec fn is_before_copy(region: Cells, fold: Fold, end: Int, hole: Hole) -> Bool 
 
 proof fn copy_has_a_hole(region: Cells, sheet: Sheet, fold: Fold, holes: [Hole], number: Int) {
   require region != 0,
-    are_regions(region, sheet, fold, true),
+    are_regions(region, sheet, fold, :cut),
     opens_into_copies(region, sheet, fold)
   require are_holes(holes, sheet), 0 <= number < copy_count(region, fold)
   claim any hole in holes { is_in_copy(region, fold, number, hole.first) }
@@ -64,7 +64,7 @@ proof fn copy_has_a_hole(region: Cells, sheet: Sheet, fold: Fold, holes: [Hole],
 
 proof fn one_hole_a_copy(region: Cells, sheet: Sheet, fold: Fold, holes: [Hole], end: Int) {
   require region != 0,
-    are_regions(region, sheet, fold, true),
+    are_regions(region, sheet, fold, :cut),
     opens_into_copies(region, sheet, fold)
   require are_holes(holes, sheet), 0 <= end <= copy_count(region, fold)
   claim holes.count(hole => is_before_copy(region, fold, end, hole)) == end
@@ -86,7 +86,7 @@ proof fn one_hole_a_copy(region: Cells, sheet: Sheet, fold: Fold, holes: [Hole],
 
 proof fn region_earns_its_worth(region: Cells, sheet: Sheet, fold: Fold, holes: [Hole]) {
   require region != 0,
-    are_regions(region, sheet, fold, true),
+    are_regions(region, sheet, fold, :cut),
     opens_into_copies(region, sheet, fold)
   require are_holes(holes, sheet)
   claim points_under(region, holes, fold) == worth(region, fold)
@@ -119,9 +119,9 @@ proof fn like_holes_add_up(region: Cells, fold: Fold, holes: [Hole], size: HoleS
 }
 
 proof fn other_regions_remain(region: Cells, cells: Cells, sheet: Sheet, fold: Fold) {
-  require are_regions(region, sheet, fold, true), are_regions(cells, sheet, fold, true)
+  require are_regions(region, sheet, fold, :cut), are_regions(cells, sheet, fold, :cut)
   require is_subset(region, cells)
-  claim are_regions(cells & ~region, sheet, fold, true)
+  claim are_regions(cells & ~region, sheet, fold, :cut)
 
   rest_has(region, cells)
   prove every a in 0..area {
@@ -132,7 +132,7 @@ proof fn other_regions_remain(region: Cells, cells: Cells, sheet: Sheet, fold: F
 }
 
 proof fn regions_earn_their_worth(cells: Cells, sheet: Sheet, fold: Fold, holes: [Hole]) {
-  require are_regions(cells, sheet, fold, true), are_holes(holes, sheet)
+  require are_regions(cells, sheet, fold, :cut), are_holes(holes, sheet)
   claim points_under(cells, holes, fold) == total_worth(cells, fold)
   decreases cells
 
@@ -145,7 +145,7 @@ proof fn regions_earn_their_worth(cells: Cells, sheet: Sheet, fold: Fold, holes:
     rest_has(region, cells)
   }
 
-  first_region_opens(region, cells, sheet, fold, true)
+  first_region_opens(region, cells, sheet, fold, :cut)
   region_earns_its_worth(region, sheet, fold, holes)
   other_regions_remain(region, cells, sheet, fold)
   regions_earn_their_worth(rest, sheet, fold, holes)
@@ -156,7 +156,9 @@ proof fn worth_is_score(paper: Cells, sheet: Sheet, fold: Fold) {
   claim score(sheet) == total_worth(whole_wedge & ~paper, fold)
 
   snipped = whole_wedge & ~paper
-  prove every square in 0..area { has(snipped, over(fold, square)) == sheet.cut[square] }
+  prove every square in 0..area {
+    has(snipped, over(fold, square)) == (sheet.fills[square] is :cut)
+  }
 
   holes = find_holes(sheet)
   prove score(sheet) == points_under(snipped, holes, fold)

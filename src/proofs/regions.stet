@@ -121,13 +121,13 @@ proof fn settled_labels_are_exact(sheet: Sheet, labels: Labels) {
 
 proof fn walk_keeps_kind(sheet: Sheet, from: Square, to: Square, steps: Int) {
   require is_within(sheet, from, to, steps)
-  claim sheet.cut[from] == sheet.cut[to]
+  claim sheet.fills[from] == sheet.fills[to]
   decreases steps
 
   if from != to {
     prove every last in 0..area {
       if are_joined(sheet, last, to) and is_within(sheet, from, last, steps - 1) {
-        sheet.cut[from] == sheet.cut[to]
+        sheet.fills[from] == sheet.fills[to]
       }
     } by {
       walk_keeps_kind(sheet, from, last, steps - 1)
