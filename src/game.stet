@@ -33,14 +33,18 @@ pub fn Player.fold(self, pairing: Pairing) -> Fold {
 
 // Returns this player's own snowflake.
 pub fn Player.sheet(self, pairing: Pairing, wedge: Wedge) -> Sheet {
-  // It opens along the edge that its owner's fold is named for. This spells the squares out, so
+  claim result.fold == if self is :human { pairing.human } else { pairing.computer }
+
+  // It opens along the straight edges that its owner's fold should. This spells the squares out, so
   // that it doesn't take a fold's name on trust.
   claim every cell: Cell {
     (x, y, fill) = (cell.column, cell.row, fill_under(wedge, cell))
-    owned = if self is :human { pairing.human } else { pairing.computer }
-    match owned {
+    match result.fold {
       :left => result.at(8 + x, 8 + y) == fill and result.at(7 - x, 8 + y) == fill
       :bottom => result.at(x, y) == fill and result.at(x, 15 - y) == fill
+      :diamond => result.at(8 + x, y) == fill
+        and result.at(7 - x, y) == fill
+        and result.at(8 + x, 15 - y) == fill
     }
   }
 

@@ -37,6 +37,20 @@ test "the lead and the refusals change sides with the folds" {
   expect game_after("a1 a2 a3 a4 a5 a6 a7 a8", swapped) fails :breaks(:computer)
 }
 
+test "the last cell of the slope holds any sheet but the diamond" {
+  slope = "a1 b2 c3 d4 e5 f6 g7 h8"
+  expect game_after(slope, Pairing { human: :diamond, computer: :left }) fails :breaks(:computer)
+  expect game_after(slope, Pairing { human: :bottom, computer: :diamond }) fails :breaks(:human)
+  expect game_after(slope, Pairing { human: :bottom, computer: :left }) fails :breaks_both
+}
+
+test "a deal has to be level for the sheets in play" (pairing: Pairing, player: Player) {
+  wedge = snipped("e8 a3 d6")
+  expect player.score(pairing, wedge) == if player.fold(pairing) is :diamond { 32 } else { 40 }
+  expect (Game.start(pairing, wedge, player) is none)
+    == (pairing.human is :diamond or pairing.computer is :diamond)
+}
+
 test "a dealt game can be played to its last turn" (seed: u32, pairing: Pairing, first: Player) {
   var rng = random.new(seed), game = Game.deal(edit rng, pairing, first)
   expect game.wedge.snipped.size == 3

@@ -16,11 +16,13 @@ test "a sheet falls apart when one of its own creases is cut away" {
   bottom_edge = "a8 b8 c8 d8 e8 f8 g8 h8"
   expect not holds(left_edge, :left) and holds(left_edge, :bottom)
   expect holds(bottom_edge, :left) and not holds(bottom_edge, :bottom)
-  expect not holds("a1 b2 c3 d4 e5 f6 g7 h8", each(Fold.all))
+  expect not holds("a1 b2 c3 d4 e5 f6 g7 h8", each(Fold.left, Fold.bottom))
+  expect not holds(left_edge, :diamond) and not holds(bottom_edge, :diamond)
+  expect holds("a1 b2 c3 d4 e5 f6 g7 h8", :diamond)
 }
 
 test "no paper at all isn't a piece" {
-  expect not is_one_piece(Sheet { fills: [each(Fill.cut, Fill.blank); area] })
+  expect not is_one_piece(Sheet { fold: :diamond, fills: [each(Fill.cut, Fill.blank); area] })
 }
 
 fn hole_sizes(names: Str, fold: Fold) -> List<Int> {
@@ -35,11 +37,12 @@ test "a notch opens into four holes on one sheet and eight on the other" {
 test "holes that meet across a crease count as one" {
   expect hole_sizes("a1 a2", :left) == [12]
   expect hole_sizes("a1 a2", :bottom) == List.filled(4, 3)
-  expect hole_sizes("d4 d5", each(Fold.all)) == List.filled(4, 3)
+  expect hole_sizes("d4 d5", each(Fold.left, Fold.bottom)) == List.filled(4, 3)
 }
 
 test "holes that touch at a corner are two" {
-  expect hole_sizes("b5 c6", each(Fold.all)) == List.filled(16, 1)
+  expect hole_sizes("b5 c6", each(Fold.left, Fold.bottom)) == List.filled(16, 1)
+  expect hole_sizes("b5 c6", :diamond) == List.filled(8, 1)
 }
 
 expect hole_sizes("", :left).is_empty()
@@ -49,9 +52,15 @@ test "blank squares aren't holes or paper, and don't join either" {
   fills[0] = :cut
   fills[2] = :cut
   fills[4] = :paper
-  expect find_holes(Sheet { fills }) == [Hole { first: 0, size: 1 }, Hole { first: 2, size: 1 }]
-  expect is_one_piece(Sheet { fills })
+  expect find_holes(Sheet { fold: :diamond, fills })
+    == [Hole { first: 0, size: 1 }, Hole { first: 2, size: 1 }]
+  expect is_one_piece(Sheet { fold: :diamond, fills })
 
   fills[6] = :paper
-  expect not is_one_piece(Sheet { fills })
+  expect not is_one_piece(Sheet { fold: :diamond, fills })
+}
+
+test "the diamond's corners don't join the notches in its rim, or add to their size" {
+  expect hole_sizes("", :diamond).is_empty()
+  expect hole_sizes("d4 e5", :diamond) == List.filled(8, 1)
 }

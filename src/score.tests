@@ -13,7 +13,7 @@ test "a notch changes sides as it grows" {
   expect scores("a5 b5 c5 c6 a4") == (4 * 3, 8 * 5)
 }
 
-test "neither fold is favored: the mirror image of a wedge swaps the scores" (cells: List<Cell>) {
+test "the mirror image of a wedge swaps the scores of left and bottom" (cells: List<Cell>) {
   mirrored = cells.map(cell => Cell { row: 7 - cell.column, column: 7 - cell.row })
   expect score(unfold(Wedge { snipped: cells }, :left))
     == score(unfold(Wedge { snipped: mirrored }, :bottom))

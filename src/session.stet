@@ -7,7 +7,8 @@ import ./view
 import ./wedge { Cell, Wedge }
 
 fn help() -> Text {
-  points = Kind.all.map(kind => "  {kind.name.pad_end(8)} size {kind.sizes} scores {kind.points}")
+  points =
+    Kind.all.map(kind => "  {kind.name.pad_end(8)} size {kind.sizes} scores {kind.on_square}")
   """
     Two folded sheets are stacked, and every snip goes through both. You and the
     computer get {snips_each} snips each, and the snowflake with the higher score wins.

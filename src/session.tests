@@ -56,7 +56,7 @@ test "the help gives each size of hole the kind and points that it really gets" 
     expect from.to_int() == next
     last = to?.to_int() else area
     for size in next..=last {
-      expect kind_of(size).name == name and points.to_int() == kind_of(size).points
+      expect kind_of(size).name == name and points.to_int() == kind_of(size).on_square
     }
 
     next = last + 1

@@ -1,5 +1,5 @@
 // How each sheet is folded, and what it looks like when it's opened.
-import ./wedge { Cell, Line, Wedge, side }
+import ./wedge { Cell, Edge, Line, Wedge, side }
 
 pub const width = 2 * side
 pub const area = width * width
@@ -11,18 +11,23 @@ pub type Square = Int where 0 <= it < area
 
 pub fn square_at(x: Coordinate, y: Coordinate) -> Square { y * width + x }
 
-// Each sheet is folded in half, in half again and then along the diagonal, so the slope is a crease
-// of both. They differ in which straight edge of the wedge is a crease. The other is the open rim.
-// `offset` is how far right and down the wedge lies on the unfolded sheet.
-pub table Fold | offset: Int {
-  left         | side
-  bottom       | 0
+// Each sheet is folded in half, and in half again. That makes a wedge of the diamond, and the two
+// square sheets are then folded along the diagonal too. Two edges of the wedge are creases, and the
+// third is the open rim.
+pub table Fold | layers: Int | first_crease: Edge | second_crease: Edge | rim: Edge {
+  left         | 8           | :left              | :slope              | :bottom
+  bottom       | 8           | :bottom            | :slope              | :left
+  diamond      | 4           | :left              | :bottom             | :slope
+}
+
+claim every fold: Fold {
+  fold.rim != fold.first_crease and fold.rim != fold.second_crease
 }
 
 // A blank square is in the frame, but was never part of the sheet.
 pub type Fill = paper | cut | blank
 
-pub data Sheet { fills: [Fill; area] }
+pub data Sheet { fold: Fold, fills: [Fill; area] }
 
 pub fn Sheet.at(self, x: Coordinate, y: Coordinate) -> Fill { @fills[square_at(x, y)] }
 
@@ -36,41 +41,62 @@ fn from_middle(at: Coordinate) -> Line {
   if at < side { side - 1 - at } else { at - side }
 }
 
-// Returns the cell that this square lies under while the sheet is folded.
-pub fn cell_over(fold: Fold, x: Coordinate, y: Coordinate) -> Cell {
+// Returns the cell that this square lies under while the sheet is folded, or none if it's in one of
+// the diamond's blank corners.
+pub fn cell_over(fold: Fold, x: Coordinate, y: Coordinate) -> Cell? {
   near = min(from_middle(x), from_middle(y))
   far = max(from_middle(x), from_middle(y))
   match fold {
     :left => Cell { row: far, column: near }
     :bottom => Cell { row: side - 1 - near, column: side - 1 - far }
+    :diamond if near + far >= side => none
+    :diamond => Cell { row: side - 1 - from_middle(y), column: from_middle(x) }
   }
 }
 
 pub fn unfold(wedge: Wedge, fold: Fold) -> Sheet {
-  // One eighth of the sheet is the wedge itself.
+  claim result.fold == fold
+
+  // One eighth of a square sheet is the wedge itself, and so is one quarter of the diamond.
   claim every cell: Cell {
-    result.at(fold.offset + cell.column, fold.offset + cell.row) == fill_under(wedge, cell)
+    fill_under(wedge, cell) == match fold {
+      :left => result.at(side + cell.column, side + cell.row)
+      :bottom => result.at(cell.column, cell.row)
+      :diamond => result.at(side + cell.column, cell.row)
+    }
   }
 
-  // Each crease is a mirror, which settles the other seven eighths.
+  // Beyond the diamond's slope, that quarter of the frame is blank.
+  claim every column in 0..side {
+    every row in 0..column {
+      (result.at(side + column, row) is :blank) == (fold is :diamond)
+    }
+  }
+
+  // Each crease is a mirror, which settles the rest of the frame.
   claim every x in 0..width {
     every y in 0..width {
       result.at(x, y) == result.at(width - 1 - x, y)
         and result.at(x, y) == result.at(x, width - 1 - y)
-        and result.at(x, y) == result.at(y, x)
+        and (fold is :diamond or result.at(x, y) == result.at(y, x))
     }
   }
 
   // The same, a square at a time, which is the form that the sketch's proofs use.
   claim every square in 0..area {
-    result.fills[square] == fill_under(wedge, cell_over(fold, square % width, square / width))
+    result.fills[square] == match cell_over(fold, square % width, square / width) {
+      some(cell) => fill_under(wedge, cell)
+      none => Fill.blank
+    }
   }
 
   var fills = [Fill.blank; area]
   for square in 0..area {
-    cell = cell_over(fold, square % width, square / width)
-    fills[square] = if wedge.is_snipped(cell) { :cut } else { :paper }
+    fills[square] = match cell_over(fold, square % width, square / width) {
+      some(cell) => if wedge.is_snipped(cell) { :cut } else { :paper }
+      none => :blank
+    }
   }
 
-  Sheet { fills }
+  Sheet { fold, fills }
 }

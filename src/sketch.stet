@@ -6,7 +6,7 @@ import ./regions {
 }
 import ./score { kind_of, score }
 import ./sheet { Fill, Fold, Sheet, Square, area, cell_over, unfold, width }
-import ./wedge { Cell, Wedge, all_cells, side }
+import ./wedge { Cell, Edge, Wedge, all_cells, side }
 
 part proofs/cells, proofs/eighths, proofs/copies, proofs/sizes, proofs/points
 
@@ -28,8 +28,15 @@ const left_edge: Cells = cells_of(all_cells().filter(cell => cell.column == 0))
 const bottom_edge: Cells = cells_of(all_cells().filter(cell => cell.row == side - 1))
 const slope: Cells = cells_of(all_cells().filter(cell => cell.row == cell.column))
 
-fn crease_of(fold: Fold) -> Cells {
-  if fold is :left { left_edge } else { bottom_edge }
+table cells_on(edge: Edge) -> Cells {
+  :left   => left_edge
+  :bottom => bottom_edge
+  :slope  => slope
+}
+
+// A crease along the slope runs through its cells, so they have half as many layers.
+fn halved_by(fold: Fold) -> Cells {
+  if fold.rim is :slope { 0 } else { slope }
 }
 
 pub fn first_of(cells: Cells) -> Cells { cells & (~cells +% 1) }
@@ -69,15 +76,18 @@ fn points(region: Cells, fold: Fold) -> Int {
 
   proof ones_give_squares(region)
   proof copy_has_its_size(region, fold, 0)
-  copies = match ((region & crease_of(fold)) != 0, (region & slope) != 0) {
+  reaches_first = (region & cells_on(fold.first_crease)) != 0
+  reaches_second = (region & cells_on(fold.second_crease)) != 0
+  copies = match (reaches_first, reaches_second) {
     (true, true) => 1
-    (true, false) | (false, true) => 4
-    (false, false) => 8
+    (true, false) | (false, true) => fold.layers / 2
+    (false, false) => fold.layers
   }
 
-  squares = 8 * region.count_ones() - 4 * (region & slope).count_ones()
+  halved = region & halved_by(fold)
+  squares = fold.layers * region.count_ones() - fold.layers / 2 * halved.count_ones()
   size = HoleSize.of(squares / copies) else panic("a hole isn't empty, and fits on its sheet")
-  copies * kind_of(size).points
+  copies * kind_of(size).points(fold)
 }
 
 pub data Sketch { paper: Cells }

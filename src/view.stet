@@ -70,7 +70,8 @@ fn tally(sheet: Sheet) -> List<Text> {
   for kind in Kind.all {
     count = count_kind(holes, kind)
     if count > 0 {
-      lines.push("{counted(count, kind)} x {kind.points} = {count * kind.points}")
+      points = kind.points(sheet.fold)
+      lines.push("{counted(count, kind)} x {points} = {count * points}")
     }
   }
 

@@ -77,7 +77,7 @@ test "a refusal says whose snowflake would break" {
 }
 
 // Reads the squares back from a picture's lines, starting at this column.
-fn read_large(lines: [Str], column: Int) -> Sheet {
+fn read_large(lines: [Str], column: Int) -> [Fill; width * width] {
   var fills = [Fill.paper; width * width]
   for y in 0..width {
     chars = lines[y].pad_end(80).char_list()
@@ -86,12 +86,67 @@ fn read_large(lines: [Str], column: Int) -> Sheet {
     }
   }
 
-  Sheet { fills }
+  fills
 }
 
 test "the ending draws each player's own sheet" {
   game = game_after("a1 a4 c8 d6 e5 d8")
   text = ending(game)
-  expect read_large(text.lines()[3..], 0) == unfold(game.wedge, :left)
-  expect read_large(text.lines()[3..], 40) == unfold(game.wedge, :bottom)
+  expect read_large(text.lines()[3..], 0) == unfold(game.wedge, :left).fills
+  expect read_large(text.lines()[3..], 40) == unfold(game.wedge, :bottom).fills
+}
+
+const with_diamond = Pairing { human: :diamond, computer: :bottom }
+
+fn diamond_effects(gone: Str, name: Str) -> Text {
+  effects(with_diamond, snipped(gone), snipped("{gone} {name}"))
+}
+
+test "a notch in the slope is in the diamond's rim" {
+  expect each(diamond_effects("", "d4"), diamond_effects("d4", "e5")) == """
+      Yours       +16  4 pinholes of size 1
+      Computer's   +8  4 pinholes of size 1
+    """
+  expect diamond_effects("d4 e5", "d5") == """
+      Yours        +0  4 petals of size 3, from 8 pinholes
+      Computer's   +4  4 petals of size 4, from 8 pinholes
+    """
+}
+
+test "a notch in one of the diamond's creases opens into two holes" {
+  expect diamond_effects("a3 a4", "a5") == """
+      Yours       +16  2 windows of size 6, from 2 petals
+      Computer's  +24  8 petals of size 3, from 8 pinholes
+    """
+}
+
+test "a notch in both of the diamond's creases opens into one hole" {
+  expect diamond_effects("", "a8") == """
+      Yours        +8  1 petal of size 4
+      Computer's   +8  4 pinholes of size 2
+    """
+  expect diamond_effects("a8", "b8") == """
+      Yours        +8  1 window of size 8, from 1 petal
+      Computer's  +12  4 petals of size 4, from 4 pinholes
+    """
+  expect diamond_effects("a8 b8", "a7") == """
+      Yours       -13  1 gash of size 12, from 1 window
+      Computer's  +32  4 windows of size 6, from 4 petals
+    """
+}
+
+test "the diamond is drawn with blank corners, and tallied by its own points" {
+  lines = snowflake(game_after("d4 c8 b6", with_diamond), :human, small_picture)
+  expect lines.map(line => line.trim_end()).join("\n") == """
+    Yours: 40
+          ▄██▄
+         ██████
+      ▄███▀██▀███▄
+    ▄████▀████▀████▄
+    ▀████▄████▄████▀
+      ▀███▄██▄███▀
+         ██████
+          ▀██▀
+    10 pinholes x 4 = 40
+    """
 }

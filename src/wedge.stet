@@ -7,6 +7,12 @@ pub type Line = Int where 0 <= it < side
 
 pub data Cell { row: Line, column: Line } where column <= row
 
+pub table Edge | title: Str {
+  left         | "left edge"
+  bottom       | "bottom edge"
+  slope        | "slope"
+}
+
 const letters = "abcdefgh"
 
 // Every cell, row by row from the top.

@@ -35,7 +35,7 @@ spec fn lowest(cells: Cells) -> Int {
 proof fn edges_have(fold: Fold, cell: Int) {
   claim has(whole_wedge, cell) == is_cell(cell)
   claim has(slope, cell) == (is_cell(cell) and is_on_slope(cell))
-  claim has(crease_of(fold), cell) == (is_cell(cell) and is_on_crease(fold, cell))
+  claim has(cells_on(fold.first_crease), cell) == (is_cell(cell) and is_on_crease(fold, cell))
 }
 
 proof fn sets_have(a: Cells, b: Cells, cell: Int) {

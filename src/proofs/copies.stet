@@ -1,7 +1,9 @@
 // Why a region of the wedge opens into one, four or eight regions of a sheet, which are its copies.
 part of sketch
 
-spec fn reaches_crease(region: Cells, fold: Fold) -> Bool { (region & crease_of(fold)) != 0 }
+spec fn reaches_crease(region: Cells, fold: Fold) -> Bool {
+  (region & cells_on(fold.first_crease)) != 0
+}
 
 spec fn reaches_slope(region: Cells) -> Bool { (region & slope) != 0 }
 
@@ -159,7 +161,7 @@ proof fn walk_crosses_crease(
 
   claim are_connected(sheet, under(fold, root, a), under(fold, root, b))
 
-  edge = if by_slope { slope } else { crease_of(fold) }
+  edge = if by_slope { slope } else { cells_on(fold.first_crease) }
   bridge = lowest(region & edge)
   sets_have(region, edge, bridge)
   edges_have(fold, bridge)

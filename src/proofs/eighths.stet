@@ -13,13 +13,13 @@ spec fn share_side(a: Square, b: Square) -> Bool {
   (a % width - b % width).abs() + (a / width - b / width).abs() == 1
 }
 
-// The cell that this square lies under.
+// The cell that this square lies under, or -1 if the square is blank.
 spec fn over(fold: Fold, square: Square) -> Int {
   opaque
 
-  claim is_cell(result)
+  claim is_cell(result) or result == -1
 
-  cell = cell_over(fold, square % width, square / width)
+  cell = cell_over(fold, square % width, square / width) else return -1
   cell.row * side + cell.column
 }
 

@@ -37,7 +37,11 @@ spec fn are_holes(holes: [Hole], sheet: Sheet) -> Bool {
 }
 
 spec fn points_under(cells: Cells, holes: [Hole], fold: Fold) -> Int {
-  holes.sum(hole => if has(cells, over(fold, hole.first)) { kind_of(hole.size).points } else { 0 })
+  holes.sum(hole => if has(cells, over(fold, hole.first)) {
+    kind_of(hole.size).points(fold)
+  } else {
+    0
+  })
 }
 
 spec fn is_before_copy(region: Cells, fold: Fold, end: Int, hole: Hole) -> Bool {
@@ -110,7 +114,7 @@ proof fn like_holes_add_up(region: Cells, fold: Fold, holes: [Hole], size: HoleS
   }
 
   claim points_under(region, holes, fold)
-    == kind_of(size).points
+    == kind_of(size).points(fold)
       * holes.count(hole => is_before_copy(region, fold, copy_count(region, fold), hole))
 
   if holes.size > 0 {

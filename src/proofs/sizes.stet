@@ -177,5 +177,5 @@ proof fn copy_has_its_size(region: Cells, fold: Fold, number: Int) {
 // The points for all of a region's copies.
 spec fn worth(region: Cells, fold: Fold) -> Int {
   size = copy_size(region, fold)
-  if 1 <= size <= area { copy_count(region, fold) * kind_of(size).points } else { 0 }
+  if 1 <= size <= area { copy_count(region, fold) * kind_of(size).points(fold) } else { 0 }
 }
