@@ -2,26 +2,21 @@
 import random
 import ./computer { Level, is_best_snip }
 import ./game { Game, Pairing, Player, can_snip, snips_each }
-import ./score { Kind }
 import ./view
 import ./wedge { Cell, Wedge }
 
-fn help() -> Text {
-  points =
-    Kind.all.map(kind => "  {kind.name.pad_end(8)} size {kind.sizes} scores {kind.on_square}")
+fn help(pairing: Pairing) -> Text {
   """
     Two folded sheets are stacked, and every snip goes through both. You and the
     computer get {snips_each} snips each, and the snowflake with the higher score wins.
 
-    The wedge's LEFT edge is a crease of your sheet, its BOTTOM edge is a crease of
-    the computer's, and its slope is a crease of both. Holes that meet across a
-    crease are one. So a notch on the left opens into 4 holes for you, and 8 of half
-    the size in the rim of the computer's. On the bottom, it's the other way around.
+    Two of the wedge's edges are creases of a sheet, and the third is its rim. Holes
+    that meet across a crease are one, and a notch in the rim is a hole too. Every
+    hole scores by its size in squares, and by its sheet's fold:
 
-    Every hole scores by its size in squares:
-    {points.join("\n")}
-    Small notches pay best on your rim, and deep ones on your crease, until someone
-    widens them into a gash.
+    {view.folds(pairing)}
+
+    A window scores most, until someone widens it into a gash.
 
     In the wedge, # can be snipped, . is gone, and + holds a snowflake together.
       c5      snip that cell
@@ -104,7 +99,7 @@ pub fn Session.open(edit self) -> Text {
   claim @has_quit == old @has_quit
 
   dealt = @game.wedge.snipped.map(cell => cell.name()).join(", ")
-  "{help()}\n\nThe paper comes with {dealt} already snipped.\n{@play_on()}"
+  "{help(@game.pairing)}\n\nThe paper comes with {dealt} already snipped.\n{@play_on()}"
 }
 
 pub fn Session.respond(edit self, line: Str) -> Text {
@@ -127,7 +122,7 @@ pub fn Session.respond(edit self, line: Str) -> Text {
     :preview(cell) => @ask(@preview(cell))
     :hint => @ask(@hint())
     :show => @ask(view.board(@game))
-    :help => @ask(help())
+    :help => @ask(help(@game.pairing))
     :quit => @quit()
   }
 }

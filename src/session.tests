@@ -1,5 +1,5 @@
-import ./helpers { cell, game_after, snipped, usual }
-import ./score { kind_of }
+import ./helpers { all_pairings, cell, game_after, snipped, usual }
+import ./score { Kind, kind_of }
 import ./sheet { area }
 import ./wedge { all_cells }
 
@@ -47,22 +47,40 @@ test "a line that isn't an allowed snip costs nothing" {
 }
 
 test "the help gives each size of hole the kind and points that it really gets" {
-  rows = help().lines().filter(line => line.starts_with("  ") and line.contains(" scores "))
+  pairing = each(all_pairings())
+  rows = help(pairing).lines().filter(line => line.starts_with("  ") and line.contains(" size "))
   expect rows.size == Kind.all.size
   var next = 1
   for row in rows {
-    [name, _, sizes, _, points] = row.words().list() else panic("a row has five words")
+    [name, _, sizes, yours, _, theirs, _] = row.words().list() else panic("a row has seven words")
     (from, to) = sizes.trim_suffix("+").cut('-')
     expect from.to_int() == next
     last = to?.to_int() else area
     for size in next..=last {
-      expect kind_of(size).name == name and points.to_int() == kind_of(size).on_square
+      expect kind_of(size).name == name
+      expect yours.to_int() == kind_of(size).points(pairing.human)
+      expect theirs.to_int() == kind_of(size).points(pairing.computer)
     }
 
     next = last + 1
   }
 
   expect next == area + 1
+}
+
+test "the help describes the sheets in play, at the start and when it's asked for" {
+  var session = Session(1, :normal, Pairing { human: :diamond, computer: :left }, :human)
+  folds = """
+                              Yours                     Computer's
+      fold                    diamond                   left
+      creases                 left edge, bottom edge    left edge, slope
+      rim                     slope                     bottom edge
+      pinhole  size 1-2       4 points                  2 points
+      petal    size 3-5       8 points                  5 points
+      window   size 6-9       16 points                 13 points
+      gash     size 10+       3 points                  3 points
+    """
+  expect session.open().contains(folds) and session.respond("help").contains(folds)
 }
 
 test "a hint names an allowed snip, and doesn't change how the game goes" {

@@ -97,6 +97,25 @@ fn beside(left: [Text], right: [Text], column: Int) -> List<Text> {
   })
 }
 
+fn fold_facts(pairing: Pairing, player: Player) -> List<Text> {
+  fold = player.fold(pairing)
+  facts: List<Text> = [
+    owner(player),
+    fold.name,
+    "{fold.first_crease.title}, {fold.second_crease.title}",
+    fold.rim.title,
+  ]
+  facts + Kind.all.map(kind => "{kind.points(fold)} points")
+}
+
+// Lists each sheet's creases, rim and points, for the help.
+pub fn folds(pairing: Pairing) -> Text {
+  labels: List<Text> = ["", "  fold", "  creases", "  rim"]
+  kinds = Kind.all.map(kind => "  {kind.name.pad_end(8)} size {kind.sizes}")
+  sheets = beside(fold_facts(pairing, :human), fold_facts(pairing, :computer), 26)
+  beside(labels + kinds, sheets, 26).join("\n")
+}
+
 // Shows the wedge beside both snowflakes as they would open now.
 pub fn board(game: Game) -> Text {
   heading: List<Text> = ["The wedge"]
