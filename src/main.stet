@@ -1,24 +1,44 @@
 import cli
 import io
+import ./choice { choose_pairing }
 import ./computer { Level }
 import ./game { Pairing }
 import ./session { Session }
+import ./sheet { Fold }
 
-// One Wedge, Two Snowflakes: a paper-cutting duel against the computer.
 data Options {
-  level: Level = :normal,  // how far the computer looks ahead
-  computer_first: Bool,    // let the computer snip first
-  seed: u32?,              // play the game with this number again
+  level: Level = :normal,
+  fold: Fold?,
+  computer_fold: Fold?,
+  computer_first: Bool,
+  seed: u32?,
 }
 
-Options is cli.Cli { level as "--level", seed as "--seed N" }
+Options is cli.Cli {
+  level as "--level", fold as "--fold", computer_fold as "--computer-fold", seed as "--seed N"
+}
 
-fn play(options: Options) {
+// The help that cli would write doesn't fit in 80 columns.
+const usage = """
+  usage: snowflakes [options]
+  One Wedge, Two Snowflakes: a paper-cutting duel against the computer.
+    --level NAME          how far the computer looks ahead: easy, normal or hard
+                          (normal by default)
+    --fold NAME           your fold: left, bottom or diamond
+                          (left by default, or bottom if the computer's is left)
+    --computer-fold NAME  the computer's fold, which has to differ from yours
+                          (bottom by default, or left if yours is bottom)
+    --computer-first      let the computer snip first
+    --seed N              play the game with this number again
+    -h, --help
+  """
+
+fn play(options: Options, pairing: Pairing) {
   seed = options.seed else u32(Random.below(1_000_000))
-  pairing = Pairing { human: :left, computer: :bottom }
   var session =
     Session(seed, options.level, pairing, if options.computer_first { :computer } else { :human })
-  Console.print("ONE WEDGE, TWO SNOWFLAKES (seed {seed}, {options.level.name})\n")
+  folds = "{pairing.human.name} against {pairing.computer.name}"
+  Console.print("ONE WEDGE, TWO SNOWFLAKES (seed {seed}, {options.level.name}, {folds})\n")
   Console.print(session.open())
 
   var input = io.stdin()
@@ -31,7 +51,15 @@ fn play(options: Options) {
 }
 
 fn main() -> u8 {
-  options = cli.read<Options>("snowflakes") catch e { return cli.report(e) }
-  play(options) catch e { return io.report(1, "snowflakes: {e}") }
+  options = cli.read<Options>("snowflakes", prints_help: false) catch e {
+    if e.reason is not :help { return cli.report(e) }
+    Console.print(usage)
+    return 0
+  }
+
+  pairing = choose_pairing(options.fold, options.computer_fold)
+    else return cli.report(cli.invalid("snowflakes", "the two sheets can't have the same fold"))
+
+  play(options, pairing) catch e { return io.report(1, "snowflakes: {e}") }
   0
 }

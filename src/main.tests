@@ -29,7 +29,7 @@ test "the computer plays at the level that's asked for, or else at normal" with 
   )
   scenarios.run(main, autostart: false, () => {
     printed = run_command("--seed 5 --computer-first {option}").stdout
-    expect printed.starts_with("ONE WEDGE, TWO SNOWFLAKES (seed 5, {level})\n")
+    expect printed.starts_with("ONE WEDGE, TWO SNOWFLAKES (seed 5, {level}, left against bottom)\n")
     expect printed.contains("\nThe computer snips {opening}.\n")
   })
 }
@@ -39,5 +39,58 @@ test "a wrong option is refused" with scenarios {
   scenarios.run(main, autostart: false, () => {
     result = run_command(arguments)
     expect result.exit_code == 2 and result.stdout == ""
+  })
+}
+
+test "by default, seed 1 deals e8, a3 and d6 to left and bottom" with scenarios {
+  scenarios.run(main, autostart: false, () => {
+    printed = run_command("--seed 1").stdout
+    expect printed.starts_with("ONE WEDGE, TWO SNOWFLAKES (seed 1, normal, left against bottom)\n")
+    expect printed.contains("\nThe paper comes with e8, a3, d6 already snipped.\n")
+    expect printed.contains(" Yours: 40 ") and printed.contains(" Computer's: 40\n")
+  })
+}
+
+test "the options choose the folds, and one that's left out gives way" with scenarios {
+  (options, folds) = each(
+    ("--fold left", "left against bottom"),
+    ("--fold bottom", "bottom against left"),
+    ("--fold diamond", "diamond against bottom"),
+    ("--computer-fold left", "bottom against left"),
+    ("--computer-fold bottom", "left against bottom"),
+    ("--computer-fold diamond", "left against diamond"),
+    ("--fold diamond --computer-fold left", "diamond against left"),
+    ("--fold bottom --computer-fold diamond", "bottom against diamond"),
+  )
+  scenarios.run(main, autostart: false, () => {
+    printed = run_command("--seed 4294967295 {options}").stdout
+    expect printed.starts_with("ONE WEDGE, TWO SNOWFLAKES (seed 4294967295, normal, {folds})\n")
+    expect printed.lines().all(line => line.char_count() <= 80)
+  })
+}
+
+test "an unknown fold, or the same one for both, is refused in one line" with scenarios {
+  same = "the two sheets can't have the same fold"
+  (options, problem) = each(
+    ("--fold star", "--fold has to be one of left, bottom, diamond"),
+    ("--computer-fold star", "--computer-fold has to be one of left, bottom, diamond"),
+    ("--fold left --computer-fold left", same),
+    ("--fold bottom --computer-fold bottom", same),
+    ("--fold diamond --computer-fold diamond", same),
+  )
+  scenarios.run(main, autostart: false, () => {
+    result = run_command(options)
+    expect result.exit_code == 2 and result.stdout == ""
+    expect result.stderr == "snowflakes: {problem} (see --help)\n"
+  })
+}
+
+test "both kinds of help mention the options for folds, within 80 columns" with scenarios {
+  options = each("--help", "-h", "--seed 1")
+  scenarios.run(main, autostart: false, () => {
+    result = run_command(options)
+    expect result.exit_code == 0 and result.stderr == ""
+    expect result.stdout.contains("--fold NAME") and result.stdout.contains("--computer-fold NAME")
+    expect result.stdout.lines().all(line => line.char_count() <= 80)
   })
 }

@@ -18,6 +18,9 @@ fn help(pairing: Pairing) -> Text {
 
     A window scores most, until someone widens it into a gash.
 
+    To choose the folds, start a game with --fold NAME for yours, and
+    --computer-fold NAME for the computer's. NAME is left, bottom or diamond.
+
     In the wedge, # can be snipped, . is gone, and + holds a snowflake together.
       c5      snip that cell
       try c5  see what that snip would do, without making it
