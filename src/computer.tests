@@ -1,4 +1,5 @@
-import ./helpers { all_pairings, cell, game_after, usual }
+import ./game { all_pairings }
+import ./helpers { cell, game_after, usual }
 
 // Plays out every line on the real game, and returns the lead of the player to move.
 fn plain_forecast(game: Game, depth: Int) -> Int {

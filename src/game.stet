@@ -24,6 +24,19 @@ pub fn Player.rival(self) -> Player {
 // Who holds which fold.
 pub data Pairing { human: Fold, computer: Fold } where human != computer
 
+pub fn all_pairings() -> List<Pairing> {
+  claim every pairing: Pairing { result.has(pairing) }
+
+  var pairings = List<Pairing>()
+  for human in Fold.all {
+    for computer in Fold.all {
+      if human != computer { pairings.push(Pairing { human, computer }) }
+    }
+  }
+
+  pairings
+}
+
 pub fn Player.fold(self, pairing: Pairing) -> Fold {
   match self {
     :human => pairing.human

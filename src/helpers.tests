@@ -1,19 +1,7 @@
 import ./game { Game, Pairing }
-import ./sheet { Fold }
 import ./wedge { Cell, Wedge }
 
 pub const usual = Pairing { human: :left, computer: :bottom }
-
-pub fn all_pairings() -> List<Pairing> {
-  var pairings = List<Pairing>()
-  for human in Fold.all {
-    for computer in Fold.all {
-      if human != computer { pairings.push(Pairing { human, computer }) }
-    }
-  }
-
-  pairings
-}
 
 pub fn cell(name: Str) -> Cell {
   Cell.from_name(name) else panic("the test names a real cell")

@@ -1,15 +1,14 @@
 import cli
 import io
-import ./choice { choose_pairing }
+import ./choice { Wish, choose_pairing }
 import ./computer { Level }
 import ./game { Pairing }
 import ./session { Session }
-import ./sheet { Fold }
 
 data Options {
   level: Level = :normal,
-  fold: Fold?,
-  computer_fold: Fold?,
+  fold: Wish?,
+  computer_fold: Wish?,
   computer_first: Bool,
   seed: u32?,
 }
@@ -24,17 +23,17 @@ const usage = """
   One Wedge, Two Snowflakes: a paper-cutting duel against the computer.
     --level NAME          how far the computer looks ahead: easy, normal or hard
                           (normal by default)
-    --fold NAME           your fold: left, bottom or diamond
+    --fold NAME           your fold: left, bottom, diamond or any
                           (left by default, or bottom if the computer's is left)
     --computer-fold NAME  the computer's fold, which has to differ from yours
                           (bottom by default, or left if yours is bottom)
     --computer-first      let the computer snip first
     --seed N              play the game with this number again
     -h, --help
+  With any, the seed picks a fold that the other sheet doesn't have.
   """
 
-fn play(options: Options, pairing: Pairing) {
-  seed = options.seed else u32(Random.below(1_000_000))
+fn play(options: Options, seed: u32, pairing: Pairing) {
   var session =
     Session(seed, options.level, pairing, if options.computer_first { :computer } else { :human })
   folds = "{pairing.human.name} against {pairing.computer.name}"
@@ -57,9 +56,10 @@ fn main() -> u8 {
     return 0
   }
 
-  pairing = choose_pairing(options.fold, options.computer_fold)
+  seed = options.seed else u32(Random.below(1_000_000))
+  pairing = choose_pairing(options.fold, options.computer_fold, seed)
     else return cli.report(cli.invalid("snowflakes", "the two sheets can't have the same fold"))
 
-  play(options, pairing) catch e { return io.report(1, "snowflakes: {e}") }
+  play(options, seed, pairing) catch e { return io.report(1, "snowflakes: {e}") }
   0
 }

@@ -72,8 +72,8 @@ test "the options choose the folds, and one that's left out gives way" with scen
 test "an unknown fold, or the same one for both, is refused in one line" with scenarios {
   same = "the two sheets can't have the same fold"
   (options, problem) = each(
-    ("--fold star", "--fold has to be one of left, bottom, diamond"),
-    ("--computer-fold star", "--computer-fold has to be one of left, bottom, diamond"),
+    ("--fold star", "--fold has to be one of left, bottom, diamond, any"),
+    ("--computer-fold star", "--computer-fold has to be one of left, bottom, diamond, any"),
     ("--fold left --computer-fold left", same),
     ("--fold bottom --computer-fold bottom", same),
     ("--fold diamond --computer-fold diamond", same),
@@ -92,5 +92,18 @@ test "both kinds of help mention the options for folds, within 80 columns" with 
     expect result.exit_code == 0 and result.stderr == ""
     expect result.stdout.contains("--fold NAME") and result.stdout.contains("--computer-fold NAME")
     expect result.stdout.lines().all(line => line.char_count() <= 80)
+  })
+}
+
+test "naming the folds that any picked plays the same game" with scenarios {
+  options = each("--fold any", "--computer-fold any", "--fold any --computer-fold any")
+  seed = each(0..4)
+  input = "c8\nhint\na5\nhelp\nd4\n"
+  scenarios.run(main, autostart: false, () => {
+    picked = run_command("--seed {seed} {options}", input: input)
+    [.., yours, "against", theirs] =
+      picked.stdout.cut(')').0.words().list() else panic("the title has the folds")
+    expect run_command("--seed {seed} --fold {yours} --computer-fold {theirs}", input: input)
+      == picked
   })
 }

@@ -19,7 +19,8 @@ fn help(pairing: Pairing) -> Text {
     A window scores most, until someone widens it into a gash.
 
     To choose the folds, start a game with --fold NAME for yours, and
-    --computer-fold NAME for the computer's. NAME is left, bottom or diamond.
+    --computer-fold NAME for the computer's. NAME is left, bottom or diamond, or
+    any to let the seed pick.
 
     In the wedge, # can be snipped, . is gone, and + holds a snowflake together.
       c5      snip that cell

@@ -1,4 +1,5 @@
-import ./helpers { all_pairings, cell, game_after, snipped, usual }
+import ./game { all_pairings }
+import ./helpers { cell, game_after, snipped, usual }
 import ./score { Kind, kind_of }
 import ./sheet { area }
 import ./wedge { all_cells }

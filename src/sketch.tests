@@ -1,5 +1,6 @@
 import random
-import ./helpers { all_pairings, snipped }
+import ./game { all_pairings }
+import ./helpers { snipped }
 import ./regions { is_one_piece }
 import ./score { score }
 import ./sheet { unfold }
