@@ -10,20 +10,25 @@ import re
 import signal
 import subprocess
 from functools import cache
-from itertools import zip_longest
+from itertools import permutations, zip_longest
 
 CELLS = {"abcdefgh"[x] + str(y + 1): (x, y) for y in range(8) for x in range(y + 1)}
-OWNERS = {"left": "Yours", "bottom": "Computer's"}
-POINTS = {"pinhole": 2, "petal": 5, "window": 13, "gash": 3}
+OWNERS = ("Yours", "Computer's")  # A pair of folds is in this order too.
+KINDS = ("pinhole", "petal", "window", "gash")
+POINTS = {"left": (2, 5, 13, 3), "bottom": (2, 5, 13, 3), "diamond": (4, 8, 16, 3)}
+
+# Each fold's mirrors, in the order in which it's opened.
+MIRRORS = {
+    "left": [lambda x, y: (y, x), lambda x, y: (-1 - x, y), lambda x, y: (x, -1 - y)],
+    "bottom": [lambda x, y: (y, x), lambda x, y: (x, 15 - y), lambda x, y: (15 - x, y)],
+    "diamond": [lambda x, y: (-1 - x, y), lambda x, y: (x, 15 - y)],
+}
 
 
-def unfold(cells, crease):
-    """Opens the slope, then the straight crease, and then the crease that's at right angles to it."""
-    mirror = {"left": lambda n: -1 - n, "bottom": lambda n: 15 - n}[crease]
+def unfold(cells, fold):
     squares = {CELLS[cell] for cell in cells}
-    squares |= {(y, x) for x, y in squares}
-    squares |= {(mirror(x), y) for x, y in squares}
-    squares |= {(x, mirror(y)) for x, y in squares}
+    for mirror in MIRRORS[fold]:
+        squares |= {mirror(x, y) for x, y in squares}
     return squares
 
 
@@ -40,18 +45,18 @@ def regions(squares):
 
 
 @cache
-def refusal(gone, cell):
+def refusal(folds, gone, cell):
     """Returns None if the snip is allowed."""
     if cell in gone:
         return f"{cell} is already gone."
     paper = set(CELLS) - gone - {cell}
-    broken = tuple(crease for crease in OWNERS if len(regions(unfold(paper, crease))) != 1)
+    broken = tuple(len(regions(unfold(paper, fold))) != 1 for fold in folds)
     whose = {
-        ("left",): "your snowflake",
-        ("bottom",): "the computer's snowflake",
-        ("left", "bottom"): "both snowflakes",
+        (True, False): "your snowflake",
+        (False, True): "the computer's snowflake",
+        (True, True): "both snowflakes",
     }
-    return f"Snipping {cell} would break {whose[broken]} apart." if broken else None
+    return f"Snipping {cell} would break {whose[broken]} apart." if any(broken) else None
 
 
 def kind(hole):
@@ -59,47 +64,49 @@ def kind(hole):
     return "pinhole" if n <= 2 else "petal" if n <= 5 else "window" if n <= 9 else "gash"
 
 
-def score(gone, crease):
-    return sum(POINTS[kind(hole)] for hole in regions(unfold(gone, crease)))
+def score(gone, fold):
+    return sum(POINTS[fold][KINDS.index(kind(hole))] for hole in regions(unfold(gone, fold)))
 
 
-def counts(holes):
+def counts(holes, fold):
     """Yields words such as "4 petals", with the count and the points for each."""
-    for name, points in POINTS.items():
+    for name, points in zip(KINDS, POINTS[fold]):
         if count := sum(kind(hole) == name for hole in holes):
             plural = "" if count == 1 else "es" if name == "gash" else "s"
             yield f"{count} {name}{plural}", count, points
 
 
-def listed(holes):
-    text = " and ".join(words for words, _, _ in counts(holes))
+def listed(holes, fold):
+    text = " and ".join(words for words, _, _ in counts(holes, fold))
     return text.replace(" and ", ", ", text.count(" and ") - 1)
 
 
-def effects(gone, cell):
+def effects(folds, gone, cell):
     text = ""
-    for crease, owner in OWNERS.items():
-        had, has = regions(unfold(gone, crease)), regions(unfold(gone | {cell}, crease))
-        made, lost = listed(has - had), listed(had - has)
+    for owner, fold in zip(OWNERS, folds):
+        had, has = regions(unfold(gone, fold)), regions(unfold(gone | {cell}, fold))
+        made, lost = listed(has - had, fold), listed(had - has, fold)
         (size,) = {len(hole) for hole in has - had}
-        gain = score(gone | {cell}, crease) - score(gone, crease)
+        gain = score(gone | {cell}, fold) - score(gone, fold)
         text += f"  {owner:10} {gain:+4}  {made} of size {size}{lost and ', from ' + lost}\n"
     return text
 
 
-def large_picture(cut, span):
-    return ["".join("  " if (x, y) in cut else "██" for x in span) for y in span]
+def large_picture(paper, xs, ys):
+    return ["".join("██" if (x, y) in paper else "  " for x in xs) for y in ys]
 
 
-def small_picture(cut, span):
-    block = lambda x, y: "█▀▄ "[2 * ((x, y) in cut) + ((x, y + 1) in cut)]
-    return ["".join(block(x, y) for x in span) for y in span[::2]]
+def small_picture(paper, xs, ys):
+    block = lambda x, y: " ▄▀█"[2 * ((x, y) in paper) + ((x, y + 1) in paper)]
+    return ["".join(block(x, y) for x in xs) for y in ys[::2]]
 
 
-def snowflake(gone, crease, picture):
-    cut, span = unfold(gone, crease), range(-8, 8) if crease == "left" else range(16)
-    tally = [f"{words} x {points} = {n * points}" for words, n, points in counts(regions(cut))]
-    return [f"{OWNERS[crease]}: {score(gone, crease)}", *picture(cut, span), *tally]
+def snowflakes(folds, gone, picture):
+    for owner, fold in zip(OWNERS, folds):
+        whole, cut = unfold(CELLS, fold), unfold(gone, fold)
+        xs, ys = (sorted(set(axis)) for axis in zip(*whole))
+        tally = [f"{words} x {each} = {n * each}" for words, n, each in counts(regions(cut), fold)]
+        yield [f"{owner}: {score(gone, fold)}", *picture(whole - cut, xs, ys), *tally]
 
 
 def beside(columns, width):
@@ -107,38 +114,39 @@ def beside(columns, width):
     return "".join("".join(part.ljust(width) for part in row).rstrip() + "\n" for row in rows)
 
 
-def board(gone):
-    mark = lambda cell: "." if cell in gone else "+" if refusal(gone, cell) else "#"
+def board(folds, gone):
+    mark = lambda cell: "." if cell in gone else "+" if refusal(folds, gone, cell) else "#"
     rows = [f"{n}  " + " ".join(mark(cell) for cell in CELLS if cell[1] == n) for n in "12345678"]
     wedge = ["The wedge", *rows, "   a b c d e f g h"]
-    return beside([wedge, *(snowflake(gone, crease, small_picture) for crease in OWNERS)], 26)
+    return beside([wedge, *snowflakes(folds, gone, small_picture)], 26)
 
 
-def ending(gone):
-    yours, theirs = score(gone, "left"), score(gone, "bottom")
+def ending(folds, gone):
+    yours, theirs = (score(gone, fold) for fold in folds)
     if yours > theirs:
         verdict = f"You win, {yours} to {theirs}!"
     elif theirs > yours:
         verdict = f"The computer wins, {theirs} to {yours}."
     else:
         verdict = f"It's a draw, at {yours} each."
-    pictures = beside([snowflake(gone, crease, large_picture) for crease in OWNERS], 40)
+    pictures = beside(snowflakes(folds, gone, large_picture), 40)
     return f"The scissors are down, and the sheets unfold.\n\n{pictures}\n{verdict}\n"
 
 
 class Game:
     """Follows a game. Each method returns what the program should have printed."""
 
-    def __init__(self, dealt):
-        self.gone, self.turns_left = frozenset(dealt), 14
-        assert len(self.gone) == 3 and score(self.gone, "left") == score(self.gone, "bottom"), dealt
+    def __init__(self, folds, dealt):
+        self.folds, self.gone, self.turns_left = folds, frozenset(dealt), 14
+        assert len(self.gone) == 3, dealt
+        assert score(self.gone, folds[0]) == score(self.gone, folds[1]), dealt
 
     def prompt(self):
         return f"\nYour snip? ({(self.turns_left + 1) // 2} left)\n"
 
     def snip(self, who, cell):
-        assert not refusal(self.gone, cell), (self.gone, cell)
-        report = f"{who} {cell}.\n{effects(self.gone, cell)}"
+        assert not refusal(self.folds, self.gone, cell), (self.gone, cell)
+        report = f"{who} {cell}.\n{effects(self.folds, self.gone, cell)}"
         self.gone |= {cell}
         self.turns_left -= 1
         return report
@@ -149,20 +157,22 @@ class Game:
         return self.snip("The computer snips", re.search(r"The computer snips (\w+)", reply)[1])
 
     def position(self):
-        return "\n" + (board(self.gone) + self.prompt() if self.turns_left else ending(self.gone))
+        if self.turns_left == 0:
+            return "\n" + ending(self.folds, self.gone)
+        return "\n" + board(self.folds, self.gone) + self.prompt()
 
     def respond(self, line, reply):
         if line == "show":
-            return board(self.gone) + self.prompt()
+            return board(self.folds, self.gone) + self.prompt()
         if line == "hint":
             cell = reply.split()[0]
-            assert not refusal(self.gone, cell), reply
+            assert not refusal(self.folds, self.gone, cell), reply
             return f"{cell} looks good. " + self.respond(f"try {cell}", reply)
         cell = line.removeprefix("try ")
-        if reason := refusal(self.gone, cell):
+        if reason := refusal(self.folds, self.gone, cell):
             return f"{reason}\n{self.prompt()}"
         if line.startswith("try "):
-            return f"If you snip {cell}:\n{effects(self.gone, cell)}{self.prompt()}"
+            return f"If you snip {cell}:\n{effects(self.folds, self.gone, cell)}{self.prompt()}"
         return self.snip("You snip", cell) + self.computers_turn(reply) + self.position()
 
 
@@ -174,14 +184,15 @@ def read_reply(program):
     return "".join(lines)
 
 
-def play(seed, level, computer_first):
+def play(folds, seed, level, computer_first):
     rng = random.Random(seed)
     command = [os.environ["PROGRAM"], "--seed", str(seed), "--level", level]
+    command += ["--fold", folds[0], "--computer-fold", folds[1]]
     command += ["--computer-first"] * computer_first
     pipes = dict(stdin=subprocess.PIPE, stdout=subprocess.PIPE, encoding="utf-8")
     with subprocess.Popen(command, **pipes) as program:
         dealt, reply = read_reply(program).split("comes with ")[1].split(" already snipped.\n")
-        game = Game(dealt.split(", "))
+        game = Game(folds, dealt.split(", "))
         expected = (game.computers_turn(reply) if computer_first else "") + game.position()
         while True:
             assert reply == expected, f"{command[1:]} printed\n{reply}\nand not\n{expected}"
@@ -195,6 +206,7 @@ def play(seed, level, computer_first):
         assert program.stdout.read() == "" and program.wait() == 0
 
 
-signal.alarm(120)  # A prompt that's never flushed would hang both sides.
-for seed in range(60):
-    play(seed, ["easy", "normal", "hard"][seed % 3], seed % 2 == 1)
+for folds in permutations(MIRRORS, 2):
+    signal.alarm(120)  # A prompt that's never flushed would hang both sides.
+    for seed in range(60):
+        play(folds, seed, ["easy", "normal", "hard"][seed % 3], seed % 2 == 1)
