@@ -49,7 +49,8 @@ pub spec fn is_best_snip(
   }
 }
 
-// This is beyond any lead, as a sheet has 256 squares and no hole earns 3 points a square.
+// This is beyond any lead, as no sheet earns more than 3 points for each of its frame's 256
+// squares.
 const unreachable_lead = 1000
 
 // Returns the lead that the player to move can be sure of after `depth` more snips. The search is

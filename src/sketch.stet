@@ -8,7 +8,7 @@ import ./score { kind_of, score }
 import ./sheet { Fill, Fold, Sheet, Square, area, cell_over, unfold, width }
 import ./wedge { Cell, Edge, Wedge, all_cells, side }
 
-part proofs/cells, proofs/eighths, proofs/copies, proofs/sizes, proofs/points
+part proofs/cells, proofs/sectors, proofs/copies, proofs/sizes, proofs/points
 
 // A set of cells, with a bit for each, row by row.
 pub type Cells = u64
@@ -74,7 +74,7 @@ fn points(region: Cells, fold: Fold) -> Int {
   claim result == worth(region, fold)
   claim never panics
 
-  proof ones_give_squares(region)
+  proof ones_give_squares(region, fold)
   proof copy_has_its_size(region, fold, 0)
   reaches_first = (region & cells_on(fold.first_crease)) != 0
   reaches_second = (region & cells_on(fold.second_crease)) != 0

@@ -3,11 +3,15 @@ part of sketch
 
 spec fn is_cell(cell: Int) -> Bool { 0 <= cell < 64 and cell % side <= cell / side }
 
-spec fn is_on_slope(cell: Int) -> Bool { cell % side == cell / side }
-
-spec fn is_on_crease(fold: Fold, cell: Int) -> Bool {
-  if fold is :left { cell % side == 0 } else { cell / side == side - 1 }
+spec fn is_on(edge: Edge, cell: Int) -> Bool {
+  match edge {
+    :left => cell % side == 0
+    :bottom => cell / side == side - 1
+    :slope => cell % side == cell / side
+  }
 }
+
+spec fn is_halved(fold: Fold, cell: Int) -> Bool { fold is not :diamond and is_on(:slope, cell) }
 
 spec fn are_neighbors(a: Int, b: Int) -> Bool {
   (a % side - b % side).abs() + (a / side - b / side).abs() == 1
@@ -32,10 +36,9 @@ spec fn lowest(cells: Cells) -> Int {
   cells.trailing_zeros()
 }
 
-proof fn edges_have(fold: Fold, cell: Int) {
+proof fn edges_have(edge: Edge, cell: Int) {
   claim has(whole_wedge, cell) == is_cell(cell)
-  claim has(slope, cell) == (is_cell(cell) and is_on_slope(cell))
-  claim has(cells_on(fold.first_crease), cell) == (is_cell(cell) and is_on_crease(fold, cell))
+  claim has(cells_on(edge), cell) == (is_cell(cell) and is_on(edge, cell))
 }
 
 proof fn sets_have(a: Cells, b: Cells, cell: Int) {

@@ -1,24 +1,26 @@
-// Why a region of the wedge opens into one, four or eight regions of a sheet, which are its copies.
+// Why a region of the wedge opens into 1, 2, 4 or 8 regions of a sheet, which are its copies.
 part of sketch
 
-spec fn reaches_crease(region: Cells, fold: Fold) -> Bool {
+spec fn reaches_first(region: Cells, fold: Fold) -> Bool {
   (region & cells_on(fold.first_crease)) != 0
 }
 
-spec fn reaches_slope(region: Cells) -> Bool { (region & slope) != 0 }
+spec fn reaches_second(region: Cells, fold: Fold) -> Bool {
+  (region & cells_on(fold.second_crease)) != 0
+}
 
-// Numbers the copy that's in this eighth. Eighths share one if the region reaches across to both.
-spec fn copy_in(region: Cells, fold: Fold, eighth: Eighth) -> Int {
-  match (reaches_crease(region, fold), reaches_slope(region)) {
+// Numbers the copy that's in this sector. Sectors share one if the region reaches across to both.
+spec fn copy_in(region: Cells, fold: Fold, sector: Sector) -> Int {
+  match (reaches_first(region, fold), reaches_second(region, fold)) {
     (true, true) => 0
-    (true, false) => (eighth + 1) / 2 % 4
-    (false, true) => eighth / 2
-    (false, false) => eighth
+    (true, false) => first_pair(fold, sector)
+    (false, true) => sector / 2
+    (false, false) => sector
   }
 }
 
 spec fn copy_at(region: Cells, fold: Fold, square: Square) -> Int {
-  copy_in(region, fold, eighth_of(square))
+  copy_in(region, fold, sector_of(fold, square))
 }
 
 spec fn is_in_copy(region: Cells, fold: Fold, number: Int, square: Square) -> Bool {
@@ -67,8 +69,8 @@ proof fn step_stays_in_copy(region: Cells, fold: Fold, a: Square, b: Square) {
 
 proof fn cell_reaches(region: Cells, fold: Fold, cell: Int) {
   require is_cell(cell), has(region, cell)
-  claim if is_on_slope(cell) { reaches_slope(region) }
-  claim if is_on_crease(fold, cell) { reaches_crease(region, fold) }
+  claim if is_on(fold.second_crease, cell) { reaches_second(region, fold) }
+  claim if is_on(fold.first_crease, cell) { reaches_first(region, fold) }
 }
 
 proof fn walk_stays_in_copy(
@@ -97,22 +99,22 @@ proof fn walk_stays_in_copy(
   }
 }
 
-// Within one eighth, the sheet has the same walks as the wedge.
+// Within one sector, the sheet has the same walks as the wedge.
 proof fn spread_opens(
   cells: Cells,
   sheet: Sheet,
   fold: Fold,
   fill: Fill,
-  eighth: Eighth,
+  sector: Sector,
   cell: Int,
   steps: Int,
 ) {
   require are_regions(cells, sheet, fold, fill), has(spread(cells, steps), cell)
-  require is_cell(lowest(cells)), is_cell(cell)
-  claim are_connected(sheet, under(fold, lowest(cells), eighth), under(fold, cell, eighth))
+  require is_cell(lowest(cells)), is_cell(cell), sector < fold.layers
+  claim are_connected(sheet, under(fold, lowest(cells), sector), under(fold, cell, sector))
   decreases steps
 
-  start = under(fold, lowest(cells), eighth)
+  start = under(fold, lowest(cells), sector)
   if steps <= 0 {
     first_has(cells, cell)
     return
@@ -122,23 +124,23 @@ proof fn spread_opens(
   last = grown_from(earlier, cells, cell)
   sets_have(earlier, cells, last)
   sets_have(cells, whole_wedge, last)
-  edges_have(fold, last)
-  spread_opens(cells, sheet, fold, fill, eighth, last, steps - 1)
+  edges_have(fold.rim, last)
+  spread_opens(cells, sheet, fold, fill, sector, last, steps - 1)
   if last != cell {
     sets_have(spread(cells, steps), cells, cell)
-    cell_folds_back(fold, last, eighth)
-    cell_folds_back(fold, cell, eighth)
-    neighbors_open_together(fold, last, cell, eighth)
-    regions.extend_walk(sheet, start, under(fold, last, eighth), under(fold, cell, eighth))
+    cell_folds_back(fold, last, sector)
+    cell_folds_back(fold, cell, sector)
+    neighbors_open_together(fold, last, cell, sector)
+    regions.extend_walk(sheet, start, under(fold, last, sector), under(fold, cell, sector))
   }
 }
 
-// The region is connected within each eighth.
+// The region is connected within each sector.
 spec fn is_rooted(region: Cells, sheet: Sheet, fold: Fold, root: Int) -> Bool {
   is_cell(root) and every cell in 0..64 {
-    every eighth in 0..8 {
+    every sector in 0..fold.layers {
       if is_cell(cell) and has(region, cell) {
-        are_connected(sheet, under(fold, root, eighth), under(fold, cell, eighth))
+        are_connected(sheet, under(fold, root, sector), under(fold, cell, sector))
       }
     }
   }
@@ -150,22 +152,23 @@ proof fn walk_crosses_crease(
   fold: Fold,
   fill: Fill,
   root: Int,
-  a: Eighth,
-  b: Eighth,
+  a: Sector,
+  b: Sector,
 ) {
   require are_regions(region, sheet, fold, fill), is_rooted(region, sheet, fold, root)
+  require a < fold.layers, b < fold.layers
 
-  spec by_slope = reaches_slope(region) and share_slope(a, b)
+  spec by_second = reaches_second(region, fold) and share_second(a, b)
 
-  require by_slope or (reaches_crease(region, fold) and share_crease(a, b))
+  require by_second or (reaches_first(region, fold) and share_first(fold, a, b))
 
   claim are_connected(sheet, under(fold, root, a), under(fold, root, b))
 
-  edge = if by_slope { slope } else { cells_on(fold.first_crease) }
-  bridge = lowest(region & edge)
-  sets_have(region, edge, bridge)
-  edges_have(fold, bridge)
-  eighths_meet(fold, bridge, a, b)
+  edge = if by_second { fold.second_crease } else { fold.first_crease }
+  bridge = lowest(region & cells_on(edge))
+  sets_have(region, cells_on(edge), bridge)
+  edges_have(edge, bridge)
+  sectors_meet(fold, bridge, a, b)
   if under(fold, bridge, a) != under(fold, bridge, b) {
     cell_folds_back(fold, bridge, a)
     cell_folds_back(fold, bridge, b)
@@ -174,7 +177,7 @@ proof fn walk_crosses_crease(
 
   regions.walk_reverses(sheet, under(fold, root, b), under(fold, bridge, b))
 
-  // The walk goes out to the crease in one eighth, and comes back in the other.
+  // The walk goes out to the crease in one sector, and comes back in the other.
   regions.walks_join(sheet, under(fold, root, a), under(fold, bridge, b), under(fold, root, b))
 }
 
@@ -185,10 +188,10 @@ proof fn walk_goes_around(
   fold: Fold,
   fill: Fill,
   root: Int,
-  to: Eighth,
+  to: Sector,
 ) {
   require are_regions(region, sheet, fold, fill), is_rooted(region, sheet, fold, root)
-  require reaches_slope(region), reaches_crease(region, fold)
+  require reaches_second(region, fold), reaches_first(region, fold), to < fold.layers
   claim are_connected(sheet, under(fold, root, 0), under(fold, root, to))
   decreases to
 
@@ -209,19 +212,19 @@ proof fn copy_is_connected(
   require has(region, over(fold, a)), is_in_copy(region, fold, copy_at(region, fold, a), b)
   claim are_connected(sheet, a, b)
 
-  (root_a, root_b) = (under(fold, root, eighth_of(a)), under(fold, root, eighth_of(b)))
-  if reaches_slope(region) and reaches_crease(region, fold) {
-    walk_goes_around(region, sheet, fold, fill, root, eighth_of(a))
-    walk_goes_around(region, sheet, fold, fill, root, eighth_of(b))
+  (root_a, root_b) = (under(fold, root, sector_of(fold, a)), under(fold, root, sector_of(fold, b)))
+  if reaches_second(region, fold) and reaches_first(region, fold) {
+    walk_goes_around(region, sheet, fold, fill, root, sector_of(fold, a))
+    walk_goes_around(region, sheet, fold, fill, root, sector_of(fold, b))
     regions.connected_through(sheet, under(fold, root, 0), root_a, root_b)
-  } else if eighth_of(a) != eighth_of(b) {
-    walk_crosses_crease(region, sheet, fold, fill, root, eighth_of(a), eighth_of(b))
+  } else if sector_of(fold, a) != sector_of(fold, b) {
+    walk_crosses_crease(region, sheet, fold, fill, root, sector_of(fold, a), sector_of(fold, b))
   }
 
   square_opens_again(fold, a)
   regions.walks_join(sheet, root_a, root_b, b)
 
-  // So both squares can be reached from the root in a's eighth.
+  // So both squares can be reached from the root in a's sector.
   regions.connected_through(sheet, root_a, a, b)
 }
 
@@ -246,18 +249,18 @@ proof fn first_region_opens(region: Cells, cells: Cells, sheet: Sheet, fold: Fol
 
   root = lowest(cells)
   sets_have(cells, whole_wedge, root)
-  edges_have(fold, root)
+  edges_have(fold.rim, root)
   prove every steps: Steps {
     if region == spread(cells, steps.count) { is_rooted(region, sheet, fold, root) }
   } by {
     prove every cell in 0..64 {
-      every eighth in 0..8 {
+      every sector in 0..fold.layers {
         if is_cell(cell) and has(region, cell) {
-          are_connected(sheet, under(fold, root, eighth), under(fold, cell, eighth))
+          are_connected(sheet, under(fold, root, sector), under(fold, cell, sector))
         }
       }
     } by {
-      spread_opens(cells, sheet, fold, fill, eighth, cell, steps.count)
+      spread_opens(cells, sheet, fold, fill, sector, cell, steps.count)
     }
   }
 
@@ -282,10 +285,11 @@ proof fn first_region_opens(region: Cells, cells: Cells, sheet: Sheet, fold: Fol
   }
 }
 
-// This sheet has paper under just these cells.
+// This sheet has paper under just these cells, and is cut out under the rest.
 spec fn is_paper_of(paper: Cells, sheet: Sheet, fold: Fold) -> Bool {
-  is_subset(paper, whole_wedge) and every square in 0..area {
-    sheet.fills[square] == if has(paper, over(fold, square)) { Fill.paper } else { Fill.cut }
+  sheet.fold == fold and is_subset(paper, whole_wedge) and every square in 0..area {
+    (sheet.fills[square] is :paper) == has(paper, over(fold, square))
+      and (sheet.fills[square] is :blank) == not is_cell(over(fold, square))
   }
 }
 
@@ -297,14 +301,14 @@ proof fn sketch_is_paper(sketch: Sketch, wedge: Wedge, fold: Fold) {
 proof fn one_copy_is_one_piece(region: Cells, paper: Cells, sheet: Sheet, fold: Fold) {
   require is_paper_of(paper, sheet, fold), is_first_region(region, paper)
   claim all_paper_is_connected(sheet)
-    == (region == paper and reaches_crease(paper, fold) and reaches_slope(paper))
+    == (region == paper and reaches_first(paper, fold) and reaches_second(paper, fold))
 
   if paper == 0 { return }
 
   first_region_opens(region, paper, sheet, fold, :paper)
   cell = lowest(region)
   sets_have(region, paper, cell)
-  edges_have(fold, cell)
+  edges_have(fold.rim, cell)
   cell_folds_back(fold, cell, 0)
   here = under(fold, cell, 0)
   prove sheet.fills[here] is :paper
@@ -312,15 +316,15 @@ proof fn one_copy_is_one_piece(region: Cells, paper: Cells, sheet: Sheet, fold: 
     other = lowest(paper & ~region)
     sets_have(paper, region, other)
     sets_have(paper, whole_wedge, other)
-    edges_have(fold, other)
+    edges_have(fold.rim, other)
     cell_folds_back(fold, other, 0)
 
     // Another region's paper is a separate piece.
     prove not are_connected(sheet, here, under(fold, other, 0))
-  } else if not (reaches_crease(paper, fold) and reaches_slope(paper)) {
+  } else if not (reaches_first(paper, fold) and reaches_second(paper, fold)) {
     // So is another copy, on the far side of the sheet.
-    cell_folds_back(fold, cell, 4)
-    prove sheet.fills[under(fold, cell, 4)] is :paper
-      and not are_connected(sheet, here, under(fold, cell, 4))
+    cell_folds_back(fold, cell, fold.layers / 2)
+    prove sheet.fills[under(fold, cell, fold.layers / 2)] is :paper
+      and not are_connected(sheet, here, under(fold, cell, fold.layers / 2))
   }
 }

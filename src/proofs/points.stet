@@ -13,7 +13,8 @@ spec fn margin(cells: Cells, fold: Fold, other: Fold) -> Int {
   claim if is_subset(cells, whole_wedge) { -3 * area <= result <= 3 * area } by {
     worth_is_limited(cells, fold)
     worth_is_limited(cells, other)
-    squares_fit(cells)
+    squares_fit(cells, fold)
+    squares_fit(cells, other)
   }
 
   total_worth(cells, fold) - total_worth(cells, other)
@@ -169,26 +170,31 @@ proof fn worth_is_score(paper: Cells, sheet: Sheet, fold: Fold) {
   regions_earn_their_worth(snipped, sheet, fold, holes)
 }
 
-// No hole earns more than 3 points a square.
+// No hole earns more points a square than this.
+spec fn top_rate(fold: Fold) -> Int {
+  if fold is :diamond { 4 } else { 3 }
+}
+
 proof fn worth_is_limited(cells: Cells, fold: Fold) {
   require is_subset(cells, whole_wedge)
-  claim 0 <= total_worth(cells, fold) <= 3 * squares_under(cells)
+  claim 0 <= total_worth(cells, fold) <= top_rate(fold) * squares_under(cells, fold)
   decreases cells
 
   if cells == 0 { return }
   region = first_region(cells)
-  squares_split(region, cells)
-  prove 0 <= worth(region, fold) <= 3 * squares_under(region)
+  squares_split(region, cells, fold)
+  prove 0 <= worth(region, fold) <= top_rate(fold) * squares_under(region, fold)
 
   worth_is_limited(cells & ~region, fold)
 }
 
-proof fn squares_split(region: Cells, cells: Cells) {
+proof fn squares_split(region: Cells, cells: Cells, fold: Fold) {
   require is_subset(region, cells)
-  claim squares_under(cells) == squares_under(region) + squares_under(cells & ~region)
+  claim squares_under(cells, fold)
+    == squares_under(region, fold) + squares_under(cells & ~region, fold)
 }
 
-proof fn squares_fit(cells: Cells) {
+proof fn squares_fit(cells: Cells, fold: Fold) {
   require is_subset(cells, whole_wedge)
-  claim squares_under(cells) <= area
+  claim squares_under(cells, fold) <= if fold is :diamond { 144 } else { area }
 }
