@@ -64,7 +64,12 @@ pub fn Player.sheet(self, pairing: Pairing, wedge: Wedge) -> Sheet {
   unfold(wedge, @fold(pairing))
 }
 
-pub fn Player.score(self, pairing: Pairing, wedge: Wedge) -> Int { score(@sheet(pairing, wedge)) }
+pub fn Player.score(self, pairing: Pairing, wedge: Wedge) -> Int {
+  // Nobody scores for a sheet's shape alone, as they would if the diamond's corners were holes.
+  claim if wedge.snipped.is_empty() { result == 0 }
+
+  score(@sheet(pairing, wedge))
+}
 
 pub spec fn both_are_whole(pairing: Pairing, wedge: Wedge) -> Bool {
   all_paper_is_connected(unfold(wedge, pairing.human))

@@ -20,8 +20,11 @@ pub table Fold | layers: Int | first_crease: Edge | second_crease: Edge | rim: E
   diamond      | 4           | :left              | :bottom             | :slope
 }
 
+// The sketch's proofs show that the creases are the real ones, so this settles the rim.
 claim every fold: Fold {
-  fold.rim != fold.first_crease and fold.rim != fold.second_crease
+  every edge: Edge {
+    (edge == fold.rim) == (edge != fold.first_crease and edge != fold.second_crease)
+  }
 }
 
 // A blank square is in the frame, but was never part of the sheet.
