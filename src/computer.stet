@@ -93,6 +93,8 @@ fn forecast(
     if not after.holds_together() { continue }
     lead = -forecast(pairing, after, player.rival(), depth - 1, -high, -floor)
     prove allows(sketch, tried)
+
+    // Within the window that was searched, `lead` is exactly what this snip secures.
     prove every goal in floor + 1..=high {
       (lead >= goal) == sketch_secures(pairing, sketch, player, depth, goal, tried)
     }

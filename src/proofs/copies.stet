@@ -308,7 +308,6 @@ proof fn one_copy_is_one_piece(region: Cells, paper: Cells, sheet: Sheet, fold: 
   first_region_opens(region, paper, sheet, fold, :paper)
   cell = lowest(region)
   sets_have(region, paper, cell)
-  edges_have(fold.rim, cell)
   cell_folds_back(fold, cell, 0)
   here = under(fold, cell, 0)
   prove sheet.fills[here] is :paper

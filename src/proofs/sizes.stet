@@ -73,7 +73,7 @@ proof fn ones_give_squares(cells: Cells, fold: Fold) {
     == fold.layers * cells.count_ones() - fold.layers / 2 * (cells & halved_by(fold)).count_ones()
 
   ones_are_cells(cells)
-  ones_are_cells(cells & halved_by(fold))
+  ones_are_cells(cells & halved_by(fold))  // The halved cells are counted in the same way.
 
   layers_add_up(cells, cells & halved_by(fold), fold, 64)
 }
