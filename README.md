@@ -7,9 +7,22 @@ unfold, and the snowflake whose holes score more wins.
     stet build
     tmp/main
     tmp/main --level hard --computer-first --seed 1
+    tmp/main --fold diamond --computer-fold any
 
 The levels are `easy`, `normal` (the default) and `hard`. Each game prints its seed, which deals the
 same paper again. The pictures need a UTF-8 terminal of 80 columns.
+
+## The folds
+| Fold | Creases | Rim | Opens into |
+|-|-|-|-|
+| `left` | left edge, slope | bottom edge | a square sheet of 256 squares |
+| `bottom` | bottom edge, slope | left edge | a square sheet of 256 squares |
+| `diamond` | left edge, bottom edge | slope | a diamond of 144 squares |
+
+`--fold NAME` sets your fold, and `--computer-fold NAME` the computer's. They have to differ. Left
+out, yours is `left`, or `bottom` if the computer's was named `left`. The computer's is `bottom`, or
+`left` if yours was named `bottom`. With `any` as a NAME, the seed picks a fold that the other sheet
+doesn't have. A game's first line names both folds, yours first.
 
 ## How to play
 Type a cell, such as `c5`, to snip it. `try c5` shows what that would do, and there are also `hint`,
@@ -19,33 +32,38 @@ Type a cell, such as `c5`, to snip it. `try c5` shows what that would do, and th
       Yours       +16  8 pinholes of size 1
       Computer's   +8  4 pinholes of size 2
 
-The wedge's left edge is a crease of your sheet, and the rim of the computer's. Its bottom edge is
-the other way around, and its slope is a crease of both. Holes that meet across a crease are one, so
-a notch is eight small holes on one sheet and four large ones on the other.
+Holes that meet across a crease are one. Here c8 is on the rim of your sheet and on a crease of the
+computer's, so it's eight small holes for you and four larger ones for the computer. A sheet scores
+by its fold, whoever holds it.
 
-| Hole | Size in squares | Points |
-|-|-|-|
-| pinhole | 1-2 | 2 |
-| petal | 3-5 | 5 |
-| window | 6-9 | 13 |
-| gash | 10 or more | 3 |
+| Hole | Size in squares | Points on `left` or `bottom` | Points on `diamond` |
+|-|-|-|-|
+| pinhole | 1-2 | 2 | 4 |
+| petal | 3-5 | 5 | 8 |
+| window | 6-9 | 13 | 16 |
+| gash | 10 or more | 3 | 3 |
 
-So small notches pay on your rim, deep ones pay on your crease, and a rival's window can be spoiled
-by widening it. Nobody may make a snip that would break either snowflake apart, and the board marks
-those cells with `+`. The paper comes with three random snips, which leave the scores level.
+So a rival's window can be spoiled by widening it. Nobody may make a snip that would break either
+snowflake apart, and the board marks those cells with `+`. The paper comes with three random snips,
+which leave the scores level.
 
 ## What's proved
-These hold for every position. They don't cover a crash or a hang, except where they say so.
+These hold for every position, in all six pairings of folds. They don't cover a crash or a hang,
+except where they say so.
 
 The paper:
-- Each unfolded sheet has the wedge as one eighth, and is mirrored along each of its creases. Yours
-  opens along the wedge's left edge, and the computer's along its bottom edge.
+- Each player's snowflake is opened along that player's own fold. It has the wedge as one eighth, or
+  as one quarter of the diamond, and is mirrored along each of its creases.
+- The diamond's corners are blank. They're in no hole, and a sheet with no snips scores nothing.
 - Every square that's cut out of a sheet is in exactly one hole, with all that it's connected to,
-  across creases too. A sheet's score is its holes' points by the table above. Finding and scoring
-  the holes always ends, and never panics.
+  across creases too. A sheet's score is its holes' points for its fold, by the table above. Finding
+  and scoring the holes always ends, and never panics.
 - Both snowflakes are in one piece throughout a game.
 
 The game:
+- A sheet gets the fold that was named for it, or its default if its option was left out. The folds
+  always differ, and a choice is refused exactly when it names the same fold for both.
+- A session plays with the folds that it was given, from start to finish.
 - A game starts with three different cells snipped, and 14 turns to go.
 - While turns remain, a snip is accepted exactly when its cell is there and both snowflakes would
   hold. It takes that cell alone and passes the turn. A refused snip changes nothing, and is refused
@@ -67,17 +85,21 @@ The computer:
 - It looks ahead on a sketch of the wedge, without unfolding. The sketch always agrees with the
   unfolded sheets on whether both hold together, and on the lead.
 
-The proofs stop at src/session.stet. They begin with a line of text and end with the state of the
-game, so none is about the words or pictures in a reply.
+The proofs stop at src/choice.stet and src/session.stet. They begin with the folds that were asked
+for, or a line of text, and end with the state of the game, so none is about the words or pictures
+in a reply.
 
 That a game starts level is checked on every deal. That dealing ends is only tested.
 
 ## What's only tested
-- All that's printed. test/referee.py plays whole games of the built program, and compares the
-  boards, tallies, effects, refusals, previews and the winner with its own model of folded paper. Of
-  the help, only the table of points is checked.
-- That a game fits in 80 columns.
+- All that's printed. test/referee.py plays whole games of the built program in every pairing, and
+  compares the boards, tallies, effects, refusals, previews and the winner with its own model of
+  folded paper. Of the help, only the table of folds and points, and the mention of the options for
+  folds, are checked.
+- That `any` picks evenly, and that naming the folds that it picked gives the same game.
+- That a game and `--help` fit in 80 columns.
 - That the options and your lines reach the session, and that the program stops when the game does.
 - Which word means which command, other than a snip.
 - How the computer chooses among snips that are equally good.
-- That neither fold is favored, and that each level tends to beat the one below it.
+- That `left` and `bottom` are evenly matched, and that with those folds each level tends to beat
+  the one below it.
