@@ -1,4 +1,4 @@
-// The duel: whose turn it is, which snips are allowed, and who wins.
+// The duel: whose turn it is, which snips and patches are allowed, and who wins.
 import random
 import ./regions { all_paper_is_connected, is_one_piece }
 import ./score { score }
@@ -76,6 +76,12 @@ pub spec fn both_are_whole(pairing: Pairing, wedge: Wedge) -> Bool {
     and all_paper_is_connected(unfold(wedge, pairing.computer))
 }
 
+fn both_hold(pairing: Pairing, wedge: Wedge) -> Bool {
+  claim result == both_are_whole(pairing, wedge)
+
+  is_one_piece(unfold(wedge, pairing.human)) and is_one_piece(unfold(wedge, pairing.computer))
+}
+
 pub spec fn can_snip(pairing: Pairing, wedge: Wedge, cell: Cell) -> Bool {
   not wedge.snipped.has(cell) and both_are_whole(pairing, wedge.without(cell))
 }
@@ -115,11 +121,16 @@ pub type Game {
   pub readonly wedge: Wedge,
   pub readonly to_move: Player,
   pub readonly turns_left: Turns,
+  pub readonly is_patch_used: Bool = false,  // Only the human has a patch.
 }
   // Neither snowflake is ever broken apart.
   claim both_are_whole(@pairing, @wedge)
   claim @wedge.snipped.size + @turns_left <= max_snips
   claim every method { @pairing == old @pairing }
+  // Nothing gives the patch back.
+  claim every method {
+    if old @is_patch_used { @is_patch_used }
+  }
 
 // Starts from this wedge, unless it's broken or gives somebody a lead.
 pub fn Game.start(pairing: Pairing, take wedge: Wedge, first: Player) -> Game? {
@@ -132,15 +143,15 @@ pub fn Game.start(pairing: Pairing, take wedge: Wedge, first: Player) -> Game? {
       and game.wedge == wedge
       and game.to_move == first
       and game.turns_left == 14
+      and not game.is_patch_used
   }
 
-  if not is_one_piece(unfold(wedge, pairing.human)) { return none }
-  if not is_one_piece(unfold(wedge, pairing.computer)) { return none }
+  if not both_hold(pairing, wedge) { return none }
   if Player.human.score(pairing, wedge) != Player.computer.score(pairing, wedge) { return none }
   Game { pairing, wedge, to_move: first, turns_left: 2 * snips_each }
 }
 
-// Three different cells are gone, the scores are level, and all the turns are still to come.
+// Three different cells are gone, the scores are level, and every turn and the patch are to come.
 pub spec fn Game.is_freshly_dealt(self) -> Bool {
   @wedge.snipped is [a, b, c]
     and a != b
@@ -148,6 +159,7 @@ pub spec fn Game.is_freshly_dealt(self) -> Bool {
     and b != c
     and Player.human.score(@pairing, @wedge) == Player.computer.score(@pairing, @wedge)
     and @turns_left == 14
+    and not @is_patch_used
 }
 
 // Starts with a few random snips. They vary the games, and on a blank wedge the second player could
@@ -192,6 +204,7 @@ pub fn Game.snip(edit self, cell: Cell) {
     @wedge.snipped == old @wedge.snipped + [cell]
       and @to_move != old @to_move
       and @turns_left == old @turns_left - 1
+      and @is_patch_used == old @is_patch_used
   }
 
   if @turns_left == 0 { fail Refusal.game_over }
@@ -199,6 +212,51 @@ pub fn Game.snip(edit self, cell: Cell) {
   @wedge = @wedge.without(cell)
   @to_move = @to_move.rival()
   @turns_left -= 1
+}
+
+pub type PatchRefusal = already_used | game_over | still_there | loose
+
+pub spec fn Game.can_patch(self, cell: Cell) -> Bool {
+  not @is_patch_used
+    and not @is_over()
+    and @wedge.snipped.has(cell)
+    and both_are_whole(@pairing, @wedge.patched(cell))
+}
+
+// Puts a gone cell back, without using a turn.
+pub fn Game.patch(edit self, cell: Cell) {
+  claim succeeds == (old self).can_patch(cell)
+  claim if fails { self == old self }
+
+  // The reason is true, and once the patch is used, no other is given.
+  claim if fails PatchRefusal(reason) {
+    match reason {
+      :already_used => @is_patch_used
+      :game_over => not @is_patch_used and @is_over()
+      :still_there => not @is_patch_used and not @wedge.snipped.has(cell)
+      :loose => not @is_patch_used and not both_are_whole(@pairing, @wedge.patched(cell))
+    }
+  }
+
+  claim if succeeds {
+    @wedge == (old @wedge).patched(cell)
+      and @is_patch_used
+      and @to_move == old @to_move
+      and @turns_left == old @turns_left
+  }
+
+  // A patch never leaves the player stuck, as its cell can be snipped again.
+  claim if succeeds { @turns_left > 0 and can_snip(@pairing, @wedge, cell) }
+
+  if @is_patch_used { fail PatchRefusal.already_used }
+  if @is_over() { fail PatchRefusal.game_over }
+  if not @wedge.is_snipped(cell) { fail PatchRefusal.still_there }
+
+  // A cell with no paper beside it would come back as a separate piece.
+  after = @wedge.patched(cell)
+  if not both_hold(@pairing, after) { fail PatchRefusal.loose }
+  @wedge = after
+  @is_patch_used = true
 }
 
 // Returns the player with the higher score, or none if they're level.

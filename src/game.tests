@@ -1,4 +1,4 @@
-import ./helpers { cell, game_after, snipped, usual }
+import ./helpers { are_beside, cell, game_after, snipped, usual }
 
 test "a snip is refused with its reason" {
   expect game_after("c5 c5") fails :already_gone
@@ -13,12 +13,15 @@ test "the game ends after seven snips each" {
   game.snip(cell("d5"))
   expect game.is_over()
   expect game.snip(cell("e5")) fails :game_over
+  expect game.patch(cell("d5")) fails :game_over
 }
 
 test "the game ends early if every cell that's left holds a sheet together" {
   kept = snipped("a8 a7 b7 b6 c6 c5 d5 d4").snipped
   wedge = Wedge { snipped: all_cells().filter(cell => not kept.has(cell)) }
-  expect Game { pairing: usual, wedge, to_move: :human, turns_left: 2 }.is_over()
+  var game = Game { pairing: usual, wedge, to_move: :human, turns_left: 2 }
+  expect game.is_over()
+  expect game.patch(cell("b8")) fails :game_over
 }
 
 test "a game can't start broken or with a lead" {
@@ -56,4 +59,37 @@ test "a dealt game can be played to its last turn" (seed: u32, pairing: Pairing,
   expect game.wedge.snipped.size == 3
   while rng.choice(game.choices()) is some(cell) { game.snip(cell) }
   expect game.turns_left == 0 and game.to_move == first and Set.of(game.wedge.snipped).size == 17
+}
+
+test "a patch puts one cell back, once a game, and either player may snip it again" {
+  var game = game_after("c5 e8", each(all_pairings()))
+  game.patch(cell("c5"))
+  expect game.wedge == snipped("e8") and game.to_move == :human and game.turns_left == 12
+  for name in each("c5", "a4 c5").words() { game.snip(cell(name)) }
+  expect game.patch(cell(each("c5", "e8", "h8"))) fails :already_used
+}
+
+test "a patch with no paper beside it is refused, even if a corner touches" {
+  (gone, name) = each(("a1 a2", "a1"), ("c6 b6 d6 c5 c7 h8", "c6"))
+  var game = game_after(gone, each(all_pairings()))
+  expect game.patch(cell(name)) fails :loose
+  expect game == game_after(gone, game.pairing)
+}
+
+test "just the gone cells with paper beside them can be patched" (seed: u32, pairing: Pairing) {
+  var rng = random.new(seed), game = Game.deal(edit rng, pairing, :human)
+  while game.turns_left > 2 { game.snip(rng.choice(game.choices()) else panic("stuck")) }
+
+  paper = all_cells().filter(cell => not game.wedge.is_snipped(cell))
+  for cell in all_cells() {
+    var trial = copy game
+    if paper.has(cell) {
+      expect trial.patch(cell) fails :still_there
+    } else if paper.any(other => are_beside(other, cell)) {
+      trial.patch(cell)
+      expect trial.choices().has(cell)
+    } else {
+      expect trial.patch(cell) fails :loose
+    }
+  }
 }

@@ -3,6 +3,10 @@ import ./wedge { Cell, Wedge }
 
 pub const usual = Pairing { human: :left, computer: :bottom }
 
+pub fn are_beside(a: Cell, b: Cell) -> Bool {
+  (a.row - b.row).abs() + (a.column - b.column).abs() == 1
+}
+
 pub fn cell(name: Str) -> Cell {
   Cell.from_name(name) else panic("the test names a real cell")
 }

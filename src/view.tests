@@ -1,5 +1,5 @@
 import random
-import ./helpers { cell, game_after, snipped, usual }
+import ./helpers { are_beside, cell, game_after, snipped, usual }
 import ./sheet { unfold }
 import ./sketch { Sketch }
 import ./wedge { all_cells }
@@ -36,8 +36,6 @@ test "a snip's effects name the holes that it makes and merges" {
   expect effects(usual, snipped("a1"), snipped("a1 a2"))
     .starts_with("  Yours        -2  1 gash of size 12")
 }
-
-fn are_beside(a: Cell, b: Cell) -> Bool { (a.row - b.row).abs() + (a.column - b.column).abs() == 1 }
 
 // Lists the allowed snips that start a hole beside `last`, or widen one without joining another.
 fn branches(wedge: Wedge, last: Cell) -> List<Cell> {

@@ -61,6 +61,14 @@ pub fn Wedge.without(take self, cell: Cell) -> Wedge {
   Wedge { snipped: @snipped + [cell] }
 }
 
+pub fn Wedge.patched(self, cell: Cell) -> Wedge {
+  claim every other: Cell {
+    result.snipped.has(other) == (other != cell and @snipped.has(other))
+  }
+
+  Wedge { snipped: @snipped.filter(other => other != cell) }
+}
+
 expect all_cells().size == 36
 expect Cell.from_name("c5") == Cell { row: 4, column: 2 }
 
