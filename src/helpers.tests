@@ -1,4 +1,4 @@
-import ./game { Game, Pairing }
+import ./game { Game, Pairing, Player }
 import ./wedge { Cell, Wedge }
 
 pub const usual = Pairing { human: :left, computer: :bottom }
@@ -14,9 +14,9 @@ pub fn cell(name: Str) -> Cell {
 // Returns the wedge that has these snips, as in "a3 b4".
 pub fn snipped(names: Str) -> Wedge { Wedge { snipped: names.words().map(name => cell(name)) } }
 
-// Returns the game after these snips, from a blank wedge with the human first.
-pub fn game_after(names: Str, pairing: Pairing = usual) -> Game {
-  var game = Game.start(pairing, Wedge {}, :human) else panic("a blank wedge is whole and level")
+// Returns the game after these snips, from a blank wedge.
+pub fn game_after(names: Str, pairing: Pairing = usual, first: Player = :human) -> Game {
+  var game = Game.start(pairing, Wedge {}, first) else panic("a blank wedge is whole and level")
   for name in names.words() { game.snip(cell(name)) }
   game
 }

@@ -32,7 +32,7 @@ fn help(pairing: Pairing) -> Text {
     """
 }
 
-type Command = snip(Cell) | preview(Cell) | hint | show | help | quit
+type Command = snip(Cell) | preview(Cell) | patch(Cell) | hint | show | help | quit
 
 fn parse(line: Str) -> Command? {
   // A line is a snip exactly when its only word is that cell's name, so `try c5` never is.
@@ -40,10 +40,19 @@ fn parse(line: Str) -> Command? {
     (result == :snip(cell)) == (line.lower_ascii().word_list() is [word] and cell.has_name(word))
   }
 
+  // A line is a patch exactly when its words are `patch` and that cell's name.
+  claim every cell: Cell {
+    (result == :patch(cell))
+      == (line.lower_ascii().word_list() is [verb, word]
+        and verb == "patch"
+        and cell.has_name(word))
+  }
+
   typed = line.lower_ascii()
   match typed.words().list() {
     [] | ["show"] => :show
     ["try", name] => :preview(try Cell.from_name(name))
+    ["patch", name] => :patch(try Cell.from_name(name))
     ["hint"] => :hint
     ["help" | "?"] => :help
     ["quit" | "q"] => :quit
@@ -68,6 +77,9 @@ spec fn computer_has_played(wedge: Wedge, turns_left: Int, level: Level, after: 
 
 pub type Session { game: Game, level: Level, rng: random.Rng, has_quit: Bool = false }
   claim every method { @level == old @level and @game.pairing == old @game.pairing }
+  claim every method {
+    if old @game.is_patch_used { @game.is_patch_used }
+  }
 
 // The player named this cell. An allowed snip takes just that cell, and then the computer has its
 // turn. A refused one changes nothing.
@@ -78,7 +90,20 @@ spec fn snip_is_answered(before: Session, cell: Cell, after: Session) -> Bool {
   }
 
   after.has_quit == before.has_quit
+    and after.game.is_patch_used == game.is_patch_used
     and computer_has_played(game.wedge.without(cell), game.turns_left - 1, before.level, after.game)
+}
+
+// The player asked to patch this cell. An allowed patch puts back just that cell, and the computer
+// gets no turn. A refused one changes nothing.
+spec fn patch_is_answered(before: Session, cell: Cell, after: Session) -> Bool {
+  if not before.game.can_patch(cell) { return identical(after, before) }
+
+  identical(after, Session { ..before, game: after.game })
+    and after.game.wedge == before.game.wedge.patched(cell)
+    and after.game.is_patch_used
+    and after.game.to_move == before.game.to_move
+    and after.game.turns_left == before.game.turns_left
 }
 
 pub fn Session.new(seed: u32, level: Level, pairing: Pairing, first: Player) -> Session {
@@ -100,7 +125,7 @@ pub fn Session.open(edit self) -> Text {
     :computer => computer_has_played(old @game.wedge, old @game.turns_left, @level, @game)
   }
 
-  claim @has_quit == old @has_quit
+  claim @has_quit == old @has_quit and @game.is_patch_used == old @game.is_patch_used
 
   dealt = @game.wedge.snipped.map(cell => cell.name()).join(", ")
   "{help(@game.pairing)}\n\nThe paper comes with {dealt} already snipped.\n{@play_on()}"
@@ -110,10 +135,11 @@ pub fn Session.respond(edit self, line: Str) -> Text {
   // The player never gets to snip in the computer's turn.
   claim if old @game.to_move == :human { @game.to_move == :human or @game.is_over() }
 
-  // Quitting only quits. Any other line that isn't a snip changes nothing, not even the chance that
-  // settles the computer's ties.
+  // Quitting only quits. Any other line that isn't a snip or a patch changes nothing, not even the
+  // chance that settles the computer's ties.
   claim match parse(line) {
     some(:snip(cell)) => if old @game.to_move == :human { snip_is_answered(old self, cell, self) }
+    some(:patch(cell)) => patch_is_answered(old self, cell, self)
     some(:quit) => identical(self, Session { ..old self, has_quit: true })
     else => identical(self, old self)
   }
@@ -124,6 +150,7 @@ pub fn Session.respond(edit self, line: Str) -> Text {
   match command {
     :snip(cell) => @snip(cell)
     :preview(cell) => @ask(@preview(cell))
+    :patch(cell) => @patch(cell)
     :hint => @ask(@hint())
     :show => @ask(view.board(@game))
     :help => @ask(help(@game.pairing))
@@ -153,6 +180,15 @@ fn Session.preview(self, cell: Cell) -> Text {
   var trial = copy @game
   trial.snip(cell) catch reason { return view.refusal(cell, reason) }
   "If you snip {cell.name()}:\n{view.effects(@game.pairing, @game.wedge, trial.wedge)}"
+}
+
+fn Session.patch(edit self, cell: Cell) -> Text {
+  claim patch_is_answered(old self, cell, self)
+
+  before = @game.wedge
+  @game.patch(cell) catch reason { return @ask(view.patch_refusal(cell, reason)) }
+  changes = view.score_changes(@game.pairing, before, @game.wedge)
+  @ask("You patch {cell.name()}.\n{changes}\n\n{view.board(@game)}")
 }
 
 fn Session.suggestion(self) -> Cell? {

@@ -20,7 +20,7 @@ test "a snip is made, in either case and with spaces around it, and the computer
   expect reply.contains("\nThe computer snips {snipped[4].name()}.\n")
 }
 
-test "a line that isn't an allowed snip costs nothing" {
+test "a line that isn't an allowed snip or patch costs nothing" {
   (line, answer) = each(
     ("a3", "a3 is already gone."),
     ("a2", "Snipping a2 would break both snowflakes apart."),
@@ -40,6 +40,10 @@ test "a line that isn't an allowed snip costs nothing" {
     ("?", "Two folded sheets"),
     ("TRY C8", "If you snip c8:"),
     ("quit c8", "That isn't a cell"),
+    ("patch c5", "c5 is still there.\n\nYour snip?"),
+    ("patch", "That isn't a cell of the wedge or a command."),
+    ("patch h1", "That isn't a cell of the wedge or a command."),
+    ("patch e8 a3", "That isn't a cell of the wedge or a command."),
   )
   var session = opened()
   reply = session.respond(line)
@@ -159,4 +163,73 @@ test "a game that runs out of snips ends early, and unfolds" (
 test "any line gets an answer" (line: Text) {
   var session = opened()
   expect not session.respond(line).is_empty()
+}
+
+test "a patch, in either case, puts its cell back and shows the board, with no turn used" {
+  var session = opened()
+  before = session.respond("show")
+  reply = session.respond(each("patch e8", "PATCH E8"))
+  changes = "  Yours       -16\n  Computer's   -8"
+  expect reply == "You patch e8.\n{changes}\n\n{view.board(session.game)}\n\nYour snip? (7 left)"
+  expect reply.contains(" Yours: 24 ") and reply.contains(" Computer's: 32\n")
+  expect before.contains("\n7  # # # # # + # ") and before.contains("\n8  # # # # . # + # ")
+  expect reply.contains("\n7  # # # # # # # ") and reply.contains("\n8  # # # # # # + # ")
+}
+
+test "a second patch is refused whichever cell it names, and the patched cell can be snipped" {
+  var session = opened()
+  _ = session.respond("patch e8")
+  for line in ["patch a3", "patch c5"] {
+    expect session.respond(line) == "You've already used your patch.\n\nYour snip? (7 left)"
+  }
+
+  reply = session.respond("e8")
+  expect reply.starts_with("""
+    You snip e8.
+      Yours       +16  8 pinholes of size 1
+      Computer's   +8  4 pinholes of size 2
+    The computer snips
+    """)
+  expect reply.ends_with("\nYour snip? (6 left)")
+  expect session.respond("patch e8") == "You've already used your patch.\n\nYour snip? (6 left)"
+}
+
+test "the computer's snip can be patched, and it may make that snip again on its next turn" {
+  var session = Session(1, :normal, usual, :computer)
+  expect session.open().contains("\nThe computer snips e7.\n")
+  reply = session.respond("patch e7")
+  expect reply.starts_with("You patch e7.\n  Yours        +0\n  Computer's  -12\n\nThe wedge ")
+  expect reply.contains(" Yours: 40 ") and reply.contains(" Computer's: 40\n")
+  expect reply.ends_with("\nYour snip? (7 left)") and session.game.to_move == :human
+  expect session.respond("c8").contains("\nThe computer snips e7.\n")
+}
+
+// The computer has made the first and last of these three snips.
+fn holding_diamond(names: Str) -> Session {
+  game = game_after(names, Pairing { human: :diamond, computer: :bottom }, :computer)
+  Session { game, level: :normal, rng: random.new(0) }
+}
+
+test "a patch can turn a gash back into a window" {
+  var session = holding_diamond("a8 b8 a7")
+  before = session.respond("show")
+  expect before.contains(" Yours: 3 ") and before.contains(" Computer's: 52\n")
+  reply = session.respond("patch a7")
+  expect reply.starts_with("You patch a7.\n  Yours       +13\n  Computer's  -32\n\n")
+  expect reply.contains(" h        1 window x 16 = 16        4 petals x 5 = 20\n\n")
+}
+
+test "a patch can split a hole" {
+  var session = holding_diamond("a3 a4 a5")
+  reply = session.respond("patch a4")
+  expect reply.starts_with("You patch a4.\n  Yours       -16\n  Computer's   -8\n\n")
+  expect reply.contains(" h        4 pinholes x 4 = 16       16 pinholes x 2 = 32\n\n")
+}
+
+test "a patch that would be loose is refused, and can still be used elsewhere" {
+  var session = opened()
+  for name in ["a1", "a2"] { _ = session.respond(name) }
+  expect session.respond("patch a1")
+    == "Patching a1 would leave a loose piece, as there's no paper beside it.\n\nYour snip? (5 left)"
+  expect session.respond("patch e8").starts_with("You patch e8.\n")
 }

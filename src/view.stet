@@ -1,5 +1,5 @@
 // Draws the game as lines of text.
-import ./game { Game, Pairing, Player, Refusal }
+import ./game { Game, Pairing, PatchRefusal, Player, Refusal }
 import ./regions { Hole, find_holes }
 import ./score { Kind, kind_of }
 import ./sheet { Fill, Sheet, width }
@@ -147,6 +147,17 @@ fn listed(holes: [Hole]) -> Text {
   if counts.is_empty() { last } else { "{counts.join(", ")} and {last}" }
 }
 
+fn score_change(player: Player, pairing: Pairing, before: Wedge, after: Wedge) -> Text {
+  gain = player.score(pairing, after) - player.score(pairing, before)
+  signed = if gain >= 0 { "+{gain}" } else { "{gain}" }
+  "  {owner(player).pad_end(10)} {signed.pad_start(4)}"
+}
+
+// Says what a patch did to each score.
+pub fn score_changes(pairing: Pairing, before: Wedge, after: Wedge) -> Text {
+  Player.all.map(player => score_change(player, pairing, before, after)).join("\n")
+}
+
 fn effect_on(player: Player, pairing: Pairing, before: Wedge, after: Wedge) -> Text {
   had = find_holes(player.sheet(pairing, before))
   has = find_holes(player.sheet(pairing, after))
@@ -156,9 +167,7 @@ fn effect_on(player: Player, pairing: Pairing, before: Wedge, after: Wedge) -> T
   // The holes that one snip makes are mirror images, so they're all the same size.
   size = made.first()?.size else panic("a snip opens or widens a hole")
   origin = if lost.is_empty() { "" } else { ", from {listed(lost)}" }
-  gain = player.score(pairing, after) - player.score(pairing, before)
-  signed = if gain >= 0 { "+{gain}" } else { "{gain}" }
-  "  {owner(player).pad_end(10)} {signed.pad_start(4)}  {listed(made)} of size {size}{origin}"
+  "{score_change(player, pairing, before, after)}  {listed(made)} of size {size}{origin}"
 }
 
 // Says what one snip did to each snowflake.
@@ -173,5 +182,14 @@ pub fn refusal(cell: Cell, reason: Refusal) -> Text {
     :breaks(:computer) => "Snipping {cell.name()} would break the computer's snowflake apart."
     :breaks_both => "Snipping {cell.name()} would break both snowflakes apart."
     :game_over => "The game is over."
+  }
+}
+
+pub fn patch_refusal(cell: Cell, reason: PatchRefusal) -> Text {
+  match reason {
+    :already_used => "You've already used your patch."
+    :game_over => "The game is over."
+    :still_there => "{cell.name()} is still there."
+    :loose => "Patching {cell.name()} would leave a loose piece, as there's no paper beside it."
   }
 }
