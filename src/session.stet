@@ -32,7 +32,15 @@ fn help(pairing: Pairing) -> Text {
     """
 }
 
-type Command = snip(Cell) | preview(Cell) | patch(Cell) | hint | show | help | quit
+type Command =
+  | snip(Cell)
+  | preview(Cell)
+  | patch(Cell)
+  | preview_patch(Cell)
+  | hint
+  | show
+  | help
+  | quit
 
 fn parse(line: Str) -> Command? {
   // A line is a snip exactly when its only word is that cell's name, so `try c5` never is.
@@ -53,6 +61,7 @@ fn parse(line: Str) -> Command? {
     [] | ["show"] => :show
     ["try", name] => :preview(try Cell.from_name(name))
     ["patch", name] => :patch(try Cell.from_name(name))
+    ["try", "patch", name] => :preview_patch(try Cell.from_name(name))
     ["hint"] => :hint
     ["help" | "?"] => :help
     ["quit" | "q"] => :quit
@@ -151,6 +160,7 @@ pub fn Session.respond(edit self, line: Str) -> Text {
     :snip(cell) => @snip(cell)
     :preview(cell) => @ask(@preview(cell))
     :patch(cell) => @patch(cell)
+    :preview_patch(cell) => @ask(@preview_patch(cell))
     :hint => @ask(@hint())
     :show => @ask(view.board(@game))
     :help => @ask(help(@game.pairing))
@@ -189,6 +199,12 @@ fn Session.patch(edit self, cell: Cell) -> Text {
   @game.patch(cell) catch reason { return @ask(view.patch_refusal(cell, reason)) }
   changes = view.score_changes(@game.pairing, before, @game.wedge)
   @ask("You patch {cell.name()}.\n{changes}\n\n{view.board(@game)}")
+}
+
+fn Session.preview_patch(self, cell: Cell) -> Text {
+  var trial = copy @game
+  trial.patch(cell) catch reason { return view.patch_refusal(cell, reason) }
+  "If you patch {cell.name()}:\n{view.score_changes(@game.pairing, @game.wedge, trial.wedge)}"
 }
 
 fn Session.suggestion(self) -> Cell? {

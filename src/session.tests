@@ -41,6 +41,12 @@ test "a line that isn't an allowed snip or patch costs nothing" {
     ("TRY C8", "If you snip c8:"),
     ("quit c8", "That isn't a cell"),
     ("patch c5", "c5 is still there.\n\nYour snip?"),
+    ("try patch c5", "c5 is still there.\n\nYour snip?"),
+    ("try patch a3", "If you patch a3:\n  Yours        -8\n  Computer's  -16\n\nYour snip?"),
+    ("Try Patch A3", "If you patch a3:"),
+    ("try patch", "That isn't a cell of the wedge or a command."),
+    ("try patch h1", "That isn't a cell of the wedge or a command."),
+    ("try patch e8 a3", "That isn't a cell of the wedge or a command."),
     ("patch", "That isn't a cell of the wedge or a command."),
     ("patch h1", "That isn't a cell of the wedge or a command."),
     ("patch e8 a3", "That isn't a cell of the wedge or a command."),
@@ -49,6 +55,9 @@ test "a line that isn't an allowed snip or patch costs nothing" {
   reply = session.respond(line)
   expect reply.starts_with(answer) and reply.ends_with("\nYour snip? (7 left)")
   expect session.game == opened().game and not session.is_finished()
+
+  var untouched = opened()
+  expect session.respond("PATCH E8") == untouched.respond("patch e8")
 }
 
 test "the help gives each size of hole the kind and points that it really gets" {
@@ -179,7 +188,7 @@ test "a patch, in either case, puts its cell back and shows the board, with no t
 test "a second patch is refused whichever cell it names, and the patched cell can be snipped" {
   var session = opened()
   _ = session.respond("patch e8")
-  for line in ["patch a3", "patch c5"] {
+  for line in ["patch a3", "try patch a3", "patch c5"] {
     expect session.respond(line) == "You've already used your patch.\n\nYour snip? (7 left)"
   }
 
@@ -229,7 +238,7 @@ test "a patch can split a hole" {
 test "a patch that would be loose is refused, and can still be used elsewhere" {
   var session = opened()
   for name in ["a1", "a2"] { _ = session.respond(name) }
-  expect session.respond("patch a1")
+  expect session.respond(each("patch a1", "try patch a1"))
     == "Patching a1 would leave a loose piece, as there's no paper beside it.\n\nYour snip? (5 left)"
   expect session.respond("patch e8").starts_with("You patch e8.\n")
 }
