@@ -47,6 +47,19 @@ So a rival's window can be spoiled by widening it. Nobody may make a snip that w
 snowflake apart, and the board marks those cells with `+`. The paper comes with three random snips,
 which leave the scores level.
 
+### The patch
+Once a game, on your turn, `patch c5` puts the gone cell c5 back in both sheets, whether it was dealt
+or snipped by either of you. It doesn't use your turn or a snip. The cell is then ordinary paper, and
+may be snipped again. `try patch c5` shows what that would do. With `--seed 1`, `try patch a3` prints:
+
+    If you patch a3:
+      Yours        -8
+      Computer's  -16
+
+The cell needs paper along one of its sides, or it would be a loose piece. A refused patch costs
+nothing. The computer has no patch, and neither it nor `hint` allows for yours. An unused patch
+doesn't keep a game going.
+
 ## What's proved
 These hold for every position, in all six pairings of folds. They don't cover a crash or a hang,
 except where they say so.

@@ -18,17 +18,23 @@ fn help(pairing: Pairing) -> Text {
 
     A window scores most, until someone widens it into a gash.
 
+    Once a game, you may patch a cell that's gone, if there's paper beside it. That
+    puts it back in both sheets, where either of you may snip it again. A patch
+    doesn't use your turn or a snip, and the computer has none.
+
     To choose the folds, start a game with --fold NAME for yours, and
     --computer-fold NAME for the computer's. NAME is left, bottom or diamond, or
     any to let the seed pick.
 
     In the wedge, # can be snipped, . is gone, and + holds a snowflake together.
-      c5      snip that cell
-      try c5  see what that snip would do, without making it
-      hint    ask for a good snip
-      show    draw the board again
-      help    print this again
-      quit    leave the game
+      c5            snip that cell
+      try c5        see what that snip would do, without making it
+      patch c5      put that cell back
+      try patch c5  see what that patch would do, without using it
+      hint          ask for a good snip
+      show          draw the board again
+      help          print this again
+      quit          leave the game
     """
 }
 

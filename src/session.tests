@@ -97,6 +97,11 @@ test "the help describes the sheets in play, at the start and when it's asked fo
   expect session.open().contains(folds) and session.respond("help").contains(folds)
 }
 
+test "the help explains the patch" {
+  expect help(usual)
+    .contains(each("Once a game, you may patch", "\n  patch c5 ", "\n  try patch c5 "))
+}
+
 test "a hint names an allowed snip, and doesn't change how the game goes" {
   var helped = opened(), alone = opened()
   name = copy helped.respond("hint").cut(' ').0
