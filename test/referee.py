@@ -59,6 +59,18 @@ def refusal(folds, gone, cell):
     return f"Snipping {cell} would break {whose[broken]} apart." if any(broken) else None
 
 
+def patch_refusal(gone, has_patch, cell):
+    """Returns None if the patch is allowed."""
+    if not has_patch:
+        return "You've already used your patch."
+    if cell not in gone:
+        return f"{cell} is still there."
+    x, y = CELLS[cell]
+    if not any(abs(x - u) + abs(y - v) == 1 for name, (u, v) in CELLS.items() if name not in gone):
+        return f"Patching {cell} would leave a loose piece, as there's no paper beside it."
+    return None
+
+
 def kind(hole):
     n = len(hole)
     return "pinhole" if n <= 2 else "petal" if n <= 5 else "window" if n <= 9 else "gash"
@@ -90,6 +102,11 @@ def effects(folds, gone, cell):
         gain = score(gone | {cell}, fold) - score(gone, fold)
         text += f"  {owner:10} {gain:+4}  {made} of size {size}{lost and ', from ' + lost}\n"
     return text
+
+
+def patch_effects(folds, gone, cell):
+    gains = (score(gone - {cell}, fold) - score(gone, fold) for fold in folds)
+    return "".join(f"  {owner:10} {gain:+4}\n" for owner, gain in zip(OWNERS, gains))
 
 
 def large_picture(paper, xs, ys):
@@ -138,6 +155,7 @@ class Game:
 
     def __init__(self, folds, dealt):
         self.folds, self.gone, self.turns_left = folds, frozenset(dealt), 14
+        self.has_patch = True
         assert len(self.gone) == 3, dealt
         assert score(self.gone, folds[0]) == score(self.gone, folds[1]), dealt
 
@@ -150,6 +168,16 @@ class Game:
         self.gone |= {cell}
         self.turns_left -= 1
         return report
+
+    def patch(self, cell, is_trial):
+        if reason := patch_refusal(self.gone, self.has_patch, cell):
+            return f"{reason}\n{self.prompt()}"
+        changes = patch_effects(self.folds, self.gone, cell)
+        if is_trial:
+            return f"If you patch {cell}:\n{changes}{self.prompt()}"
+        self.gone, self.has_patch = self.gone - {cell}, False
+        assert all(len(regions(unfold(set(CELLS) - self.gone, fold))) == 1 for fold in self.folds)
+        return f"You patch {cell}.\n{changes}{self.position()}"
 
     def computers_turn(self, reply):
         if self.turns_left == 0:
@@ -168,6 +196,8 @@ class Game:
             cell = reply.split()[0]
             assert not refusal(self.folds, self.gone, cell), reply
             return f"{cell} looks good. " + self.respond(f"try {cell}", reply)
+        if "patch" in line:
+            return self.patch(line.split()[-1], line.startswith("try "))
         cell = line.removeprefix("try ")
         if reason := refusal(self.folds, self.gone, cell):
             return f"{reason}\n{self.prompt()}"
@@ -184,8 +214,9 @@ def read_reply(program):
     return "".join(lines)
 
 
-def play(folds, seed, level, computer_first):
+def play(folds, seed, level, computer_first, with_patch):
     rng = random.Random(seed)
+    patch_from = 14 - seed % 14  # Loose cells seldom turn up until late in a game.
     command = [os.environ["PROGRAM"], "--seed", str(seed), "--level", level]
     command += ["--fold", folds[0], "--computer-fold", folds[1]]
     command += ["--computer-first"] * computer_first
@@ -200,6 +231,9 @@ def play(folds, seed, level, computer_first):
                 break
             cell = rng.choice(sorted(CELLS))
             line = rng.choice([cell] * 5 + [f"try {cell}", "hint", "show"])
+            if with_patch and game.turns_left <= patch_from and rng.random() < 0.5:
+                cell = rng.choice([cell, *sorted(game.gone)])
+                line = rng.choice([f"patch {cell}"] + [f"try patch {cell}"] * 2)
             print(line, file=program.stdin, flush=True)
             reply = read_reply(program)
             expected = game.respond(line, reply)
@@ -208,5 +242,5 @@ def play(folds, seed, level, computer_first):
 
 for folds in permutations(MIRRORS, 2):
     signal.alarm(120)  # A prompt that's never flushed would hang both sides.
-    for seed in range(60):
-        play(folds, seed, ["easy", "normal", "hard"][seed % 3], seed % 2 == 1)
+    for seed in range(120):
+        play(folds, seed, ["easy", "normal", "hard"][seed % 3], seed % 2 == 1, seed >= 60)
