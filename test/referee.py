@@ -9,6 +9,7 @@ import random
 import re
 import signal
 import subprocess
+from concurrent.futures import ProcessPoolExecutor
 from functools import cache
 from itertools import permutations, zip_longest
 
@@ -37,9 +38,10 @@ def regions(squares):
     while rest:
         region = [rest.pop()]
         for x, y in region:
-            near = {(x + 1, y), (x - 1, y), (x, y + 1), (x, y - 1)} & rest
-            rest -= near
-            region += near
+            for near in (x + 1, y), (x - 1, y), (x, y + 1), (x, y - 1):
+                if near in rest:
+                    rest.remove(near)
+                    region.append(near)
         found.add(frozenset(region))
     return found
 
@@ -76,6 +78,7 @@ def kind(hole):
     return "pinhole" if n <= 2 else "petal" if n <= 5 else "window" if n <= 9 else "gash"
 
 
+@cache
 def score(gone, fold):
     return sum(POINTS[fold][KINDS.index(kind(hole))] for hole in regions(unfold(gone, fold)))
 
@@ -240,7 +243,13 @@ def play(folds, seed, level, computer_first, with_patch):
         assert program.stdout.read() == "" and program.wait() == 0
 
 
-for folds in permutations(MIRRORS, 2):
+def play_pairing(folds):
     signal.alarm(120)  # A prompt that's never flushed would hang both sides.
     for seed in range(120):
         play(folds, seed, ["easy", "normal", "hard"][seed % 3], seed % 2 == 1, seed >= 60)
+    signal.alarm(0)
+
+
+if __name__ == "__main__":
+    with ProcessPoolExecutor(3) as pool:
+        list(pool.map(play_pairing, permutations(MIRRORS, 2)))
