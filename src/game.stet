@@ -2,7 +2,7 @@
 import random
 import ./regions { all_paper_is_connected, is_one_piece }
 import ./score { score }
-import ./sheet { Fold, Sheet, fill_under, unfold }
+import ./sheet { Fold, Sheet, fill_under, same_snips_unfold_alike, unfold }
 import ./wedge { Cell, Wedge, all_cells }
 
 pub const snips_each = 7
@@ -255,6 +255,8 @@ pub fn Game.patch(edit self, cell: Cell) {
   // A cell with no paper beside it would come back as a separate piece.
   after = @wedge.patched(cell)
   if not both_hold(@pairing, after) { fail PatchRefusal.loose }
+  proof same_snips_unfold_alike(after.without(cell), @wedge, @pairing.human)
+  proof same_snips_unfold_alike(after.without(cell), @wedge, @pairing.computer)
   @wedge = after
   @is_patch_used = true
 }

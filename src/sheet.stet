@@ -103,3 +103,9 @@ pub fn unfold(wedge: Wedge, fold: Fold) -> Sheet {
 
   Sheet { fold, fills }
 }
+
+// The order of the snips doesn't matter.
+pub proof fn same_snips_unfold_alike(a: Wedge, b: Wedge, fold: Fold) {
+  require every cell: Cell { a.snipped.has(cell) == b.snipped.has(cell) }
+  claim unfold(a, fold) == unfold(b, fold)
+}
