@@ -71,30 +71,38 @@ The paper:
 - Every square that's cut out of a sheet is in exactly one hole, with all that it's connected to,
   across creases too. A sheet's score is its holes' points for its fold, by the table above. Finding
   and scoring the holes always ends, and never panics.
-- Both snowflakes are in one piece throughout a game.
+- Both snowflakes are in one piece throughout a game, patched or not.
 
 The game:
 - A sheet gets the fold that was named for it, or its default if its option was left out. The folds
   always differ, and a choice is refused exactly when it names the same fold for both.
 - A session plays with the folds that it was given, from start to finish.
-- A game starts with three different cells snipped, and 14 turns to go.
+- A game starts with three different cells snipped, 14 turns to go, and the patch unused.
 - While turns remain, a snip is accepted exactly when its cell is there and both snowflakes would
   hold. It takes that cell alone and passes the turn. A refused snip changes nothing, and is refused
   for a true reason.
+- A patch is accepted exactly when it's unused, the game is on, its cell is gone and both snowflakes
+  would be in one piece. It puts back that cell alone, and doesn't change whose turn it is or how many
+  snips are left. That cell can then be snipped at once. A refused patch changes nothing, and is
+  refused for a true reason.
+- Only a patch uses the patch up, and nothing gives it back.
+- A game is over exactly when no turn is left or no snip is allowed, whether or not the patch is used.
 - The leader is whoever's own sheet has the higher score.
 
 Your turn:
 - A line is a snip exactly when its only word is a cell's name, in either case.
 - An allowed snip takes that cell. The computer then makes exactly one snip, unless the game is over,
   and the turn comes back to you, unless that snip ends it.
-- No other line changes the game, or how the computer will play. That covers `try`, `hint`, `show`,
-  `help`, a refused snip and a line that isn't understood.
+- A line is a patch exactly when its words are `patch` and a cell's name, in either case. An allowed
+  one puts that cell back, and the computer gets no turn.
+- No other line changes the game, or how the computer will play. That covers `try`, `try patch`,
+  `hint`, `show`, `help`, a refused snip or patch, and a line that isn't understood.
 
 The computer:
 - It chooses an allowed snip whenever there is one.
 - No allowed snip makes sure of a better lead than the one that it chooses, looking 1, 2 or 4 snips
   ahead by the session's level, or to the end of the game if that's nearer. A hint's cell is chosen
-  in the same way, looking 4 ahead.
+  in the same way, looking 4 ahead. Both look at snips only, from the wedge as it now is.
 - It looks ahead on a sketch of the wedge, without unfolding. The sketch always agrees with the
   unfolded sheets on whether both hold together, and on the lead.
 
@@ -106,13 +114,14 @@ That a game starts level is checked on every deal. That dealing ends is only tes
 
 ## What's only tested
 - All that's printed. test/referee.py plays whole games of the built program in every pairing, and
-  compares the boards, tallies, effects, refusals, previews and the winner with its own model of
-  folded paper. Of the help, only the table of folds and points, and the mention of the options for
-  folds, are checked.
+  compares the boards, tallies, effects, refusals, previews, patches and the winner with its own
+  model of folded paper. Of the help, only the table of folds and points, and the mention of the
+  patch and of the options for folds, are checked.
+- That a patch would be loose exactly when its cell has no paper beside it.
 - That `any` picks evenly, and that naming the folds that it picked gives the same game.
 - That a game and `--help` fit in 80 columns.
 - That the options and your lines reach the session, and that the program stops when the game does.
-- Which word means which command, other than a snip.
+- Which word means which command, other than a snip or a patch.
 - How the computer chooses among snips that are equally good.
 - That `left` and `bottom` are evenly matched, and that with those folds each level tends to beat
   the one below it.
