@@ -76,6 +76,7 @@ fn forecast(
   if depth == 0 { return sketch.lead(pairing, player) }
   var untried = sketch.paper, best: Int? = none, floor = low
   while untried != 0 and floor < high {
+    // Only cells that are still paper are tried.
     invariant is_in_wedge(untried) and every cell: Cell {
       if has_cell(untried, cell) { has_cell(sketch.paper, cell) }
     }
@@ -86,13 +87,12 @@ fn forecast(
 
     spec tried = first_cell(untried)
     proof snipping_has(untried, tried)
-    proof snipping_has(sketch.paper, tried)
     cell = first_of(untried)
     untried &= ~cell
     after = sketch.without(cell)
     if not after.holds_together() { continue }
     lead = -forecast(pairing, after, player.rival(), depth - 1, -high, -floor)
-    prove allows(sketch, tried)
+    prove allows(sketch, tried)  // The cell is paper, and both sheets hold without it.
 
     // Within the window that was searched, `lead` is exactly what this snip secures.
     prove every goal in floor + 1..=high {

@@ -310,7 +310,6 @@ proof fn one_copy_is_one_piece(region: Cells, paper: Cells, sheet: Sheet, fold: 
   sets_have(region, paper, cell)
   cell_folds_back(fold, cell, 0)
   here = under(fold, cell, 0)
-  prove sheet.fills[here] is :paper
   if region != paper {
     other = lowest(paper & ~region)
     sets_have(paper, region, other)
