@@ -15,8 +15,8 @@ These hold in all six pairings of folds.
 5. We take turns, and the computer always has an answer while the game is on.
 6. We start level, a sheet scores by its fold, whoever holds it, and the higher score wins.
 7. The computer and hints choose a best snip, as far as they look, for the sheets really in play.
-8. A patch puts back just the cell that I named, at most once a game, and never changes whose turn it
-   is or how many snips are left. A refused one costs nothing.
+8. A patch puts back just the cell that I named, at most once a game, and never changes whose turn
+   it is or how many snips are left. A refused one costs nothing.
 9. Until I make a patch, having one changes nothing in a game but the help.
 
 ## Other rules

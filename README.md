@@ -48,9 +48,10 @@ snowflake apart, and the board marks those cells with `+`. The paper comes with 
 which leave the scores level.
 
 ### The patch
-Once a game, on your turn, `patch c5` puts the gone cell c5 back in both sheets, whether it was dealt
-or snipped by either of you. It doesn't use your turn or a snip. The cell is then ordinary paper, and
-may be snipped again. `try patch c5` shows what that would do. With `--seed 1`, `try patch a3` prints:
+Once a game, on your turn, `patch c5` puts the gone cell c5 back in both sheets, whether it was
+dealt or snipped by either of you. It doesn't use your turn or a snip. The cell is then ordinary
+paper, and may be snipped again. `try patch c5` shows what that would do. With `--seed 1`,
+`try patch a3` prints:
 
     If you patch a3:
       Yours        -8
@@ -82,11 +83,12 @@ The game:
   hold. It takes that cell alone and passes the turn. A refused snip changes nothing, and is refused
   for a true reason.
 - A patch is accepted exactly when it's unused, the game is on, its cell is gone and both snowflakes
-  would be in one piece. It puts back that cell alone, and doesn't change whose turn it is or how many
-  snips are left. That cell can then be snipped at once. A refused patch changes nothing, and is
-  refused for a true reason.
+  would be in one piece. It puts back that cell alone, and doesn't change whose turn it is or how
+  many snips are left. That cell can then be snipped at once. A refused patch changes nothing, and
+  is refused for a true reason.
 - Only a patch uses the patch up, and nothing gives it back.
-- A game is over exactly when no turn is left or no snip is allowed, whether or not the patch is used.
+- A game is over exactly when no turn is left or no snip is allowed, whether or not the patch is
+  used.
 - The leader is whoever's own sheet has the higher score.
 
 Your turn:

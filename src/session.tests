@@ -243,7 +243,7 @@ test "a patch can split a hole" {
 test "a patch that would be loose is refused, and can still be used elsewhere" {
   var session = opened()
   for name in ["a1", "a2"] { _ = session.respond(name) }
-  expect session.respond(each("patch a1", "try patch a1"))
-    == "Patching a1 would leave a loose piece, as there's no paper beside it.\n\nYour snip? (5 left)"
+  refusal = "Patching a1 would leave a loose piece, as there's no paper beside it."
+  expect session.respond(each("patch a1", "try patch a1")) == "{refusal}\n\nYour snip? (5 left)"
   expect session.respond("patch e8").starts_with("You patch e8.\n")
 }
