@@ -62,30 +62,28 @@ nothing. The computer has no patch, and neither it nor `hint` allows for yours. 
 doesn't keep a game going.
 
 ## What's proved
-These hold for every position, in all six pairings of folds. They don't cover a crash or a hang,
-except where they say so.
+These rules hold for every position, in all six pairings of folds. They don't rule out a crash or a
+hang, except where they say so. They're about the game itself, so printing it is only tested, and
+that includes showing the scores, a hint and the winner.
 
 The paper:
-- Each player's snowflake is opened along that player's own fold. It has the wedge as one eighth, or
-  as one quarter of the diamond, and is mirrored along each of its creases.
+- Each player's snowflake is the wedge, mirrored along the creases of that player's own fold.
 - The diamond's corners are blank. They're in no hole, and a sheet with no snips scores nothing.
-- Every square that's cut out of a sheet is in exactly one hole, with all that it's connected to,
-  across creases too. A sheet's score is its holes' points for its fold, by the table above. Finding
-  and scoring the holes always ends, and never panics.
+- Every hole counts once, at its full size, and holes that meet across a crease are one. A sheet's
+  score is the sum of its holes' points, by the table above. Scoring never crashes or hangs.
 - Both snowflakes are in one piece throughout a game, patched or not.
 
 The game:
 - A sheet gets the fold that was named for it, or its default if its option was left out. The folds
   always differ, and a choice is refused exactly when it names the same fold for both.
-- A session plays with the folds that it was given, from start to finish.
+- The folds never change during a game.
 - A game starts with three different cells snipped, 14 turns to go, and the patch unused.
 - While turns remain, a snip is accepted exactly when its cell is there and both snowflakes would
-  hold. It takes that cell alone and passes the turn. A refused snip changes nothing, and is refused
-  for a true reason.
+  stay in one piece. It takes that cell alone and passes the turn.
 - A patch is accepted exactly when it's unused, the game is on, its cell is gone and both snowflakes
   would be in one piece. It puts back that cell alone, and doesn't change whose turn it is or how
-  many snips are left. That cell can then be snipped at once. A refused patch changes nothing, and
-  is refused for a true reason.
+  many snips are left. That cell can then be snipped at once.
+- A refused snip or patch changes nothing, and the reason for refusing it is true.
 - Only a patch uses the patch up, and nothing gives it back.
 - A game is over exactly when no turn is left or no snip is allowed, whether or not the patch is
   used.
@@ -93,26 +91,24 @@ The game:
 
 Your turn:
 - A line is a snip exactly when its only word is a cell's name, in either case.
-- An allowed snip takes that cell. The computer then makes exactly one snip, unless the game is over,
-  and the turn comes back to you, unless that snip ends it.
+- An allowed snip takes that cell. If the game isn't over, the computer then makes exactly one snip.
+  After that, it's your turn or the game is over.
 - A line is a patch exactly when its words are `patch` and a cell's name, in either case. An allowed
   one puts that cell back, and the computer gets no turn.
-- No other line changes the game, or how the computer will play. That covers `try`, `try patch`,
-  `hint`, `show`, `help`, a refused snip or patch, and a line that isn't understood.
+- No other line changes the paper, uses a turn or the patch, or affects how the computer will play.
+  That covers `try`, `try patch`, `hint`, `show`, `help`, a refused snip or patch, and a line that
+  isn't understood. That none of those quits the game is only tested.
 
 The computer:
 - It chooses an allowed snip whenever there is one.
-- No allowed snip makes sure of a better lead than the one that it chooses, looking 1, 2 or 4 snips
-  ahead by the session's level, or to the end of the game if that's nearer. A hint's cell is chosen
-  in the same way, looking 4 ahead. Both look at snips only, from the wedge as it now is.
-- It looks ahead on a sketch of the wedge, without unfolding. The sketch always agrees with the
-  unfolded sheets on whether both hold together, and on the lead.
+- Its snip is a best one, as far as it looks: no other makes sure of a bigger lead in points on the
+  unfolded sheets. It looks 1 snip ahead on `easy`, 2 on `normal` and 4 on `hard`, counting its own,
+  or to the end of the game if that's nearer. It starts from the wedge as it now is, and doesn't allow
+  for a patch that you might make later.
+- A hint's cell is chosen for you in the same way, looking 4 snips ahead.
 
-The proofs stop at src/choice.stet and src/session.stet. They begin with the folds that were asked
-for, or a line of text, and end with the state of the game, so none is about the words or pictures
-in a reply.
-
-That a game starts level is checked on every deal. That dealing ends is only tested.
+Level scores at the start are checked on every deal, and the paper is dealt again until they're
+level. That this doesn't go on forever is only tested.
 
 ## What's only tested
 - All that's printed. test/referee.py plays whole games of the built program in every pairing, and
@@ -122,7 +118,8 @@ That a game starts level is checked on every deal. That dealing ends is only tes
 - That a patch would be loose exactly when its cell has no paper beside it.
 - That `any` picks evenly, and that naming the folds that it picked gives the same game.
 - That a game and `--help` fit in 80 columns.
-- That the options and your lines reach the session, and that the program stops when the game does.
+- That the options and your lines reach the game, and that the program stops when the game is over
+  or you quit, and not before.
 - Which word means which command, other than a snip or a patch.
 - How the computer chooses among snips that are equally good.
 - That `left` and `bottom` are evenly matched, and that with those folds each level tends to beat
