@@ -103,8 +103,8 @@ The computer:
 - It chooses an allowed snip whenever there is one.
 - Its snip is a best one, as far as it looks: no other makes sure of a bigger lead in points on the
   unfolded sheets. It looks 1 snip ahead on `easy`, 2 on `normal` and 4 on `hard`, counting its own,
-  or to the end of the game if that's nearer. It starts from the wedge as it now is, and doesn't allow
-  for a patch that you might make later.
+  or to the end of the game if that's nearer. It starts from the wedge as it now is, and doesn't
+  allow for a patch that you might make later.
 - A hint's cell is chosen for you in the same way, looking 4 snips ahead.
 
 Level scores at the start are checked on every deal, and the paper is dealt again until they're
