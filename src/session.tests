@@ -247,3 +247,49 @@ test "a patch that would be loose is refused, and can still be used elsewhere" {
   expect session.respond(each("patch a1", "try patch a1")) == "{refusal}\n\nYour snip? (5 left)"
   expect session.respond("patch e8").starts_with("You patch e8.\n")
 }
+
+fn after_typing(take session: Session, names: Str) -> Session {
+  _ = session.open()
+  for name in names.words() { _ = session.respond(name) }
+  session
+}
+
+fn going_second(names: Str) -> Session { after_typing(Session(1, :hard, usual, :computer), names) }
+
+const too_late = "It's too late to patch, as the computer has no snips left.\n\nYour snip? (1 left)"
+
+// g8 could be patched a turn earlier, a8 is still there, and h8 has no paper beside it.
+test "a patch after the computer's last snip is refused whichever cell it names, at no cost" {
+  var session = going_second("h8 g8 b3 a4 d7 a5")
+  expect session.respond("{each("patch", "try patch")} {each("g8", "a8", "h8")}") == too_late
+  expect session.respond("patch h1").starts_with("That isn't a cell of the wedge or a command.")
+  expect session.respond("a8").ends_with("\nIt's a draw, at 35 each.")
+}
+
+test "going second, the sixth turn's patch is in time, and a later one is refused as used" {
+  var session = going_second("h8 g8 b3 a4 d7")
+  reply = session.respond("patch g8")
+  expect reply.starts_with("You patch g8.\n  Yours      +100\n  Computer's  +14\n")
+  expect reply.ends_with("\nYour snip? (2 left)")
+  expect session.respond("g8").contains("\nThe computer snips a5.\n")
+  expect session.respond(each("patch b3", "try patch b3"))
+    == "You've already used your patch.\n\nYour snip? (1 left)"
+}
+
+fn last_turn_going_first() -> Session {
+  after_typing(Session(159, :normal, usual, :human), "h8 g8 b3 b8 c6 c3")
+}
+
+test "going first, the seventh turn's patch is in time" {
+  var session = last_turn_going_first()
+  reply = session.respond("patch c6")
+  expect reply.starts_with("You patch c6.\n  Yours       -16\n  Computer's  -16\n")
+  expect reply.ends_with("\nYour snip? (1 left)")
+}
+
+test "an unused patch isn't offered after the last snip" {
+  var session = last_turn_going_first()
+  reply = session.respond("c4")
+  expect reply.contains("\nThe computer snips a2.\n") and session.is_finished()
+  expect reply.ends_with("\nThe computer wins, 127 to 115.")
+}
