@@ -131,6 +131,12 @@ pub type Game {
   claim every method {
     if old @is_patch_used { @is_patch_used }
   }
+  // Paper never comes back unless the computer has a turn to come, in which to answer.
+  claim every method {
+    every cell in old @wedge.snipped { @wedge.snipped.has(cell) }
+      or (@to_move == :computer and @turns_left >= 1)
+      or (@to_move == :human and @turns_left >= 2)
+  }
 
 // Starts from this wedge, unless it's broken or gives somebody a lead.
 pub fn Game.start(pairing: Pairing, take wedge: Wedge, first: Player) -> Game? {

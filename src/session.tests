@@ -293,3 +293,22 @@ test "an unused patch isn't offered after the last snip" {
   expect reply.contains("\nThe computer snips a2.\n") and session.is_finished()
   expect reply.ends_with("\nThe computer wins, 127 to 115.")
 }
+
+test "a patch is too late exactly when the computer has been seen to snip seven times" (
+  seed: u32,
+  pairing: Pairing,
+  first: Player,
+) {
+  var session = Session(seed, :easy, pairing, first), rng = random.new(seed)
+  var transcript = session.open()
+  while rng.choice(session.game.choices()) is some(next) {
+    gone = rng.choice(session.game.wedge.snipped) else panic("the paper comes with snips")
+    is_late = transcript.count("The computer snips ") == 7
+    for line in ["patch {gone.name()}", "try patch {gone.name()}", "patch {next.name()}"] {
+      var trial = copy session
+      expect (trial.respond(line) == too_late) == is_late
+    }
+
+    transcript += session.respond(next.name())
+  }
+}

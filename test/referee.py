@@ -61,10 +61,12 @@ def refusal(folds, gone, cell):
     return f"Snipping {cell} would break {whose[broken]} apart." if any(broken) else None
 
 
-def patch_refusal(gone, has_patch, cell):
+def patch_refusal(gone, has_patch, computer_snips, cell):
     """Returns None if the patch is allowed."""
     if not has_patch:
         return "You've already used your patch."
+    if computer_snips == 7:
+        return "It's too late to patch, as the computer has no snips left."
     if cell not in gone:
         return f"{cell} is still there."
     x, y = CELLS[cell]
@@ -158,7 +160,7 @@ class Game:
 
     def __init__(self, folds, dealt):
         self.folds, self.gone, self.turns_left = folds, frozenset(dealt), 14
-        self.has_patch = True
+        self.has_patch, self.computer_snips = True, 0
         assert len(self.gone) == 3, dealt
         assert score(self.gone, folds[0]) == score(self.gone, folds[1]), dealt
 
@@ -173,7 +175,7 @@ class Game:
         return report
 
     def patch(self, cell, is_trial):
-        if reason := patch_refusal(self.gone, self.has_patch, cell):
+        if reason := patch_refusal(self.gone, self.has_patch, self.computer_snips, cell):
             return f"{reason}\n{self.prompt()}"
         changes = patch_effects(self.folds, self.gone, cell)
         if is_trial:
@@ -185,6 +187,7 @@ class Game:
     def computers_turn(self, reply):
         if self.turns_left == 0:
             return ""
+        self.computer_snips += 1
         return self.snip("The computer snips", re.search(r"The computer snips (\w+)", reply)[1])
 
     def position(self):
