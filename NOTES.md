@@ -17,7 +17,9 @@ These hold in all six pairings of folds.
 7. The computer and hints choose a best snip, as far as they look, for the sheets really in play.
 8. A patch puts back just the cell that I named, at most once a game, and never changes whose turn
    it is or how many snips are left. A refused one costs nothing.
-9. Until I make a patch, having one changes nothing in a game but the help.
+9. No patch is accepted once the computer has made all seven of its snips. Until then, I can use
+   mine on any of my turns, on any gone cell with paper beside it.
+10. Until I make a patch, having one changes nothing in a game but the help.
 
 ## Other rules
 - Squares are joined only along their sides. Paper that touches at a corner doesn't hold, and holes
@@ -28,8 +30,8 @@ These hold in all six pairings of folds.
 - The paper may be dealt as its own mirror image.
 - If no snip is allowed while turns remain, the game ends there, even with the patch unused. Equal
   scores are a draw.
-- A patch is refused for the first of these that applies: it's been used, the cell is still there,
-  or no paper is beside the cell. `try patch` gets the same refusal.
+- A patch is refused for the first of these that applies: it's been used, the computer has no snips
+  left, the cell is still there, or no paper is beside the cell. `try patch` gets the same refusal.
 - The computer has no patch. It and hints look ahead at snips only, and never allow for a patch.
 - You snip first unless `--computer-first` is given.
 - The computer looks 1, 2 or 4 snips ahead, by its level. A hint looks 4 ahead. Of the snips that

@@ -180,6 +180,13 @@ pub fn Game.deal(edit rng: random.Rng, pairing: Pairing, first: Player) -> Game 
   }
 }
 
+// Turns alternate, so an odd one goes to the player to move.
+pub fn Game.snips_left(self, player: Player) -> Int {
+  claim if @is_freshly_dealt() { result == 7 }
+
+  if player == @to_move { @turns_left.ceil_div(2) } else { @turns_left / 2 }
+}
+
 // Lists the cells that the player to move may snip.
 pub fn Game.choices(self) -> List<Cell> {
   claim every cell: Cell {
@@ -213,6 +220,14 @@ pub fn Game.snip(edit self, cell: Cell) {
       and @is_patch_used == old @is_patch_used
   }
 
+  // It uses one of that player's snips, and none of the rival's.
+  claim if succeeds {
+    every player: Player {
+      @snips_left(player)
+        == (old self).snips_left(player) - if player == old @to_move { 1 } else { 0 }
+    }
+  }
+
   if @turns_left == 0 { fail Refusal.game_over }
   if refusal(@pairing, @wedge, cell) is some(reason) { fail reason }
   @wedge = @wedge.without(cell)
@@ -220,11 +235,12 @@ pub fn Game.snip(edit self, cell: Cell) {
   @turns_left -= 1
 }
 
-pub type PatchRefusal = already_used | game_over | still_there | loose
+pub type PatchRefusal = already_used | game_over | too_late | still_there | loose
 
 pub spec fn Game.can_patch(self, cell: Cell) -> Bool {
   not @is_patch_used
     and not @is_over()
+    and @snips_left(:computer) >= 1
     and @wedge.snipped.has(cell)
     and both_are_whole(@pairing, @wedge.patched(cell))
 }
@@ -239,9 +255,15 @@ pub fn Game.patch(edit self, cell: Cell) {
     match reason {
       :already_used => @is_patch_used
       :game_over => not @is_patch_used and @is_over()
+      :too_late => not @is_patch_used and @snips_left(:computer) == 0
       :still_there => not @is_patch_used and not @wedge.snipped.has(cell)
       :loose => not @is_patch_used and not both_are_whole(@pairing, @wedge.patched(cell))
     }
+  }
+
+  // Once it's too late, the cell that's named makes no difference.
+  claim if not old @is_patch_used and not (old self).is_over() and @snips_left(:computer) == 0 {
+    fails PatchRefusal(reason) and reason == :too_late
   }
 
   claim if succeeds {
@@ -256,6 +278,7 @@ pub fn Game.patch(edit self, cell: Cell) {
 
   if @is_patch_used { fail PatchRefusal.already_used }
   if @is_over() { fail PatchRefusal.game_over }
+  if @snips_left(:computer) == 0 { fail PatchRefusal.too_late }
   if not @wedge.is_snipped(cell) { fail PatchRefusal.still_there }
 
   // A cell with no paper beside it would come back as a separate piece.

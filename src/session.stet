@@ -180,7 +180,7 @@ pub fn Session.quit(edit self) -> Text {
 }
 
 fn Session.ask(self, message: Str) -> Text {
-  "{message}\n\nYour snip? ({@game.turns_left.ceil_div(2)} left)"
+  "{message}\n\nYour snip? ({@game.snips_left(:human)} left)"
 }
 
 fn Session.snip(edit self, cell: Cell) -> Text {

@@ -189,6 +189,7 @@ pub fn patch_refusal(cell: Cell, reason: PatchRefusal) -> Text {
   match reason {
     :already_used => "You've already used your patch."
     :game_over => "The game is over."
+    :too_late => "It's too late to patch, as the computer has no snips left."
     :still_there => "{cell.name()} is still there."
     :loose => "Patching {cell.name()} would leave a loose piece, as there's no paper beside it."
   }
