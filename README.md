@@ -57,6 +57,10 @@ paper, and may be snipped again. `try patch c5` shows what that would do. With `
       Yours        -8
       Computer's  -16
 
+You may patch only while the computer has at least one of its seven snips left. So with
+`--computer-first`, your last chance is at `Your snip? (2 left)`, and `(1 left)` is too late. When
+you go first, you may patch on any of your seven turns.
+
 The cell needs paper along one of its sides, or it would be a loose piece. A refused patch costs
 nothing. The computer has no patch, and neither it nor `hint` allows for yours. An unused patch
 doesn't keep a game going.
@@ -79,11 +83,15 @@ The game:
 - The folds never change during a game.
 - A game starts with three different cells snipped, 14 turns to go, and the patch unused.
 - While turns remain, a snip is accepted exactly when its cell is there and both snowflakes would
-  stay in one piece. It takes that cell alone and passes the turn.
-- A patch is accepted exactly when it's unused, the game is on, its cell is gone and both snowflakes
-  would be in one piece. It puts back that cell alone, and doesn't change whose turn it is or how
-  many snips are left. That cell can then be snipped at once.
+  stay in one piece. It takes that cell alone, uses one of that player's seven snips and passes the
+  turn.
+- A patch is accepted exactly when it's unused, the game is on, the computer has a snip left, the
+  cell is gone and both snowflakes would be in one piece. It puts back that cell alone, and doesn't
+  change whose turn it is or how many snips are left. That cell can then be snipped at once.
+- No cell comes back once the computer has made all its snips.
 - A refused snip or patch changes nothing, and the reason for refusing it is true.
+- A second patch is always refused as used. While the game is on, a first one that's too late is
+  refused as too late, whichever cell it names.
 - Only a patch uses the patch up, and nothing gives it back.
 - A game is over exactly when no turn is left or no snip is allowed, whether or not the patch is
   used.
@@ -113,8 +121,8 @@ level. That this doesn't go on forever is only tested.
 ## What's only tested
 - All that's printed. test/referee.py plays whole games of the built program in every pairing, and
   compares the boards, tallies, effects, refusals, previews, patches and the winner with its own
-  model of folded paper. Of the help, only the table of folds and points, and the mention of the
-  patch and of the options for folds, are checked.
+  model of folded paper. Of the help, only the table of folds and points, the patch's limit, and the
+  mention of the patch and of the options for folds, are checked.
 - That a patch would be loose exactly when its cell has no paper beside it.
 - That `any` picks evenly, and that naming the folds that it picked gives the same game.
 - That a game and `--help` fit in 80 columns.

@@ -22,6 +22,9 @@ fn help(pairing: Pairing) -> Text {
     puts it back in both sheets, where either of you may snip it again. A patch
     doesn't use your turn or a snip, and the computer has none.
 
+    You may patch only while the computer has a snip left. So if it goes first,
+    your last turn is too late for a patch.
+
     To choose the folds, start a game with --fold NAME for yours, and
     --computer-fold NAME for the computer's. NAME is left, bottom or diamond, or
     any to let the seed pick.

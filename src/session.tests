@@ -102,6 +102,15 @@ test "the help explains the patch" {
     .contains(each("Once a game, you may patch", "\n  patch c5 ", "\n  try patch c5 "))
 }
 
+test "the help warns of the patch's limit, at the start and when it's asked for" {
+  var session = Session(1, :normal, usual, each(Player.all))
+  warning = """
+    You may patch only while the computer has a snip left. So if it goes first,
+    your last turn is too late for a patch.
+    """
+  expect session.open().contains(warning) and session.respond("help").contains(warning)
+}
+
 test "a hint names an allowed snip, and doesn't change how the game goes" {
   var helped = opened(), alone = opened()
   name = copy helped.respond("hint").cut(' ').0
