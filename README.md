@@ -24,6 +24,10 @@ out, yours is `left`, or `bottom` if the computer's was named `left`. The comput
 `left` if yours was named `bottom`. With `any` as a NAME, the seed picks a fold that the other sheet
 doesn't have. A game's first line names both folds, yours first.
 
+With a diamond in play, it matters who starts. Between equal players with no patch, the diamond wins
+about three games in four when it snips second, and about two in five when it snips first. You snip
+first unless you give `--computer-first`.
+
 ## How to play
 Type a cell, such as `c5`, to snip it. `try c5` shows what that would do, and there are also `hint`,
 `show`, `help` and `quit`. With `--seed 1`, typing `try c8` prints:
