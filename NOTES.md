@@ -1,9 +1,7 @@
 # Notes
 
 ## Open questions about the spec
-- Is it right to refuse a patch that has no paper beside it? The ticket lets any gone cell be
-  patched, but such a cell (a1, once a1 and a2 are gone) would be a loose piece in both snowflakes,
-  against rule 3. So it's refused, and costs nothing. Allowing it would need a rule for loose paper.
+None.
 
 ## Rules that must always hold
 These hold in all six pairings of folds.
@@ -33,7 +31,6 @@ These hold in all six pairings of folds.
 - A patch is refused for the first of these that applies: it's been used, the computer has no snips
   left, the cell is still there, or no paper is beside the cell. `try patch` gets the same refusal.
 - The computer has no patch. It and hints look ahead at snips only, and never allow for a patch.
-- You snip first unless `--computer-first` is given.
 - The computer looks 1, 2 or 4 snips ahead, by its level. A hint looks 4 ahead. Of the snips that
   end up equally good, it takes the one that gains most at once, and then chance decides.
 - The same seed, options, snips and patch give the same game. `try` and `hint` don't change it, and
