@@ -2,6 +2,7 @@ import ./game { Game, Pairing, Player }
 import ./wedge { Cell, Wedge }
 
 pub const usual = Pairing { human: :left, computer: :bottom }
+pub const with_diamond = Pairing { human: :diamond, computer: :bottom }
 
 pub fn are_beside(a: Cell, b: Cell) -> Bool {
   (a.row - b.row).abs() + (a.column - b.column).abs() == 1

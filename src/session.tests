@@ -1,18 +1,33 @@
 import ./game { all_pairings }
-import ./helpers { cell, game_after, snipped, usual }
+import ./helpers { cell, game_after, snipped, usual, with_diamond }
 import ./score { Kind, kind_of }
 import ./sheet { area }
 import ./wedge { all_cells }
 
-// This game starts with e8, a3 and d6 snipped.
-fn opened(first: Player = :human) -> Session {
-  var session = Session(1, :normal, usual, first)
-  _ = session.open()
-  session
+// Returns a new session. With these defaults, the paper comes with e8, a3 and d6 snipped.
+fn dealt(
+  seed: u32 = 1,
+  level: Level = :normal,
+  pairing: Pairing = usual,
+  first: Player = :human,
+) -> Session {
+  Session(seed, level, pairing, first)
+}
+
+// Returns a session that goes on from a position that the test has set up.
+fn resumed(take game: Game, level: Level = :normal, seed: u32 = 0) -> Session {
+  Session { game, level, rng: random.new(seed) }
+}
+
+// Opens the session, and types each of these cells on a line, as in "a1 a2".
+fn Session.after_typing(take self, names: Str) -> Session {
+  _ = @open()
+  for name in names.words() { _ = @respond(name) }
+  self
 }
 
 test "a snip is made, in either case and with spaces around it, and the computer answers" {
-  var session = opened()
+  var session = dealt()
   reply = session.respond(each("c8", " C8\t"))
   expect reply.starts_with("You snip c8.\n") and reply.ends_with("\nYour snip? (6 left)")
   snipped = session.game.wedge.snipped
@@ -51,12 +66,12 @@ test "a line that isn't an allowed snip or patch costs nothing" {
     ("patch h1", "That isn't a cell of the wedge or a command."),
     ("patch e8 a3", "That isn't a cell of the wedge or a command."),
   )
-  var session = opened()
+  var session = dealt()
   reply = session.respond(line)
   expect reply.starts_with(answer) and reply.ends_with("\nYour snip? (7 left)")
-  expect session.game == opened().game and not session.is_finished()
+  expect session.game == dealt().game and not session.is_finished()
 
-  var untouched = opened()
+  var untouched = dealt()
   expect session.respond("PATCH E8") == untouched.respond("patch e8")
 }
 
@@ -83,7 +98,7 @@ test "the help gives each size of hole the kind and points that it really gets" 
 }
 
 test "the help describes the sheets in play, at the start and when it's asked for" {
-  var session = Session(1, :normal, Pairing { human: :diamond, computer: :left }, :human)
+  var session = dealt(pairing: Pairing { human: :diamond, computer: :left })
   folds = """
                               Yours                     Computer's
       fold                    diamond                   left
@@ -103,7 +118,7 @@ test "the help explains the patch" {
 }
 
 test "the help warns of the patch's limit, at the start and when it's asked for" {
-  var session = Session(1, :normal, usual, each(Player.all))
+  var session = dealt(first: each(Player.all))
   warning = """
     You may patch only while the computer has a snip left. So if it goes first,
     your last turn is too late for a patch.
@@ -112,31 +127,27 @@ test "the help warns of the patch's limit, at the start and when it's asked for"
 }
 
 test "a hint names an allowed snip, and doesn't change how the game goes" {
-  var helped = opened(), alone = opened()
+  var helped = dealt(), alone = dealt()
   name = copy helped.respond("hint").cut(' ').0
   reply = helped.respond(name)
   expect reply.starts_with("You snip {name}.") and reply == alone.respond(name)
   expect helped.rng.next() == alone.rng.next()
 }
 
-fn resumed(names: Str, level: Level) -> Session {
-  Session { game: game_after(names), level, rng: random.new(0) }
-}
-
 test "the computer answers at the session's level" {
   (level, answer) = each((Level.easy, "e8"), (Level.normal, "c8"), (Level.hard, "c6"))
-  var session = resumed("a7 b5 c7 f8 b3 c3", level)
+  var session = resumed(game_after("a7 b5 c7 f8 b3 c3"), level)
   expect session.respond("b4").contains("\nThe computer snips {answer}.\n")
 }
 
 // Looking 1, 2, 3 or 5 snips ahead would give d8, a5, b6, or g7 and h8.
 test "a hint looks 4 snips ahead, whatever the session's level" {
-  var session = resumed("d4 c6 b5 b8 a1 f7", each(Level.all))
+  var session = resumed(game_after("d4 c6 b5 b8 a1 f7"), each(Level.all))
   expect session.respond("hint").starts_with("b3 looks good. If you snip b3:\n")
 }
 
 test "the computer can go first" {
-  var session = Session(1, :normal, usual, :computer)
+  var session = dealt(first: :computer)
   reply = session.open()
   expect reply.contains("\nThe computer snips ") and reply.ends_with("\nYour snip? (7 left)")
   expect session.game.wedge.snipped.size == 4
@@ -147,7 +158,7 @@ test "a whole game has seven snips each, and fits in 80 columns" (
   pairing: Pairing,
   first: Player,
 ) {
-  var session = Session(seed, :easy, pairing, first), rng = random.new(seed)
+  var session = dealt(seed, :easy, pairing, first), rng = random.new(seed)
   var transcript = session.open()
   while not session.is_finished() {
     cell = rng.choice(all_cells()) else panic("the wedge has cells")
@@ -160,9 +171,7 @@ test "a whole game has seven snips each, and fits in 80 columns" (
 }
 
 test "a snip that joins three kinds of hole is reported within 80 columns" {
-  var session = Session(20, :normal, usual, :computer)
-  _ = session.open()
-  for name in "b6 h8 g8 b4 a8".words() { _ = session.respond(name) }
+  var session = dealt(seed: 20, first: :computer).after_typing("b6 h8 g8 b4 a8")
   reply = session.respond(each("try c6", "c6"))
   expect reply.contains("4 gashes of size 17, from 8 pinholes, 8 petals and 4 windows\n")
   for line in reply.lines() { expect line.char_count() <= 80 }
@@ -176,7 +185,7 @@ test "a game that runs out of snips ends early, and unfolds" (
   kept = snipped("a8 a7 b8 b7 b6 c7 c6 c5 d6 d5 d4 e5").snipped
   wedge = Wedge { snipped: all_cells().filter(cell => not kept.has(cell)) }
   game = Game.start(usual, wedge, first) else panic("this wedge is whole, and its own mirror image")
-  var session = Session { game, level, rng: random.new(seed) }, rng = random.new(seed)
+  var session = resumed(game, level, seed), rng = random.new(seed)
   var reply = session.open()
   while rng.choice(session.game.choices()) is some(cell) { reply = session.respond(cell.name()) }
   expect session.is_finished() and session.game.turns_left == 10
@@ -184,12 +193,12 @@ test "a game that runs out of snips ends early, and unfolds" (
 }
 
 test "any line gets an answer" (line: Text) {
-  var session = opened()
+  var session = dealt()
   expect not session.respond(line).is_empty()
 }
 
 test "a patch, in either case, puts its cell back and shows the board, with no turn used" {
-  var session = opened()
+  var session = dealt()
   before = session.respond("show")
   reply = session.respond(each("patch e8", "PATCH E8"))
   changes = "  Yours       -16\n  Computer's   -8"
@@ -200,7 +209,7 @@ test "a patch, in either case, puts its cell back and shows the board, with no t
 }
 
 test "a second patch is refused whichever cell it names, and the patched cell can be snipped" {
-  var session = opened()
+  var session = dealt()
   _ = session.respond("patch e8")
   for line in ["patch a3", "try patch a3", "patch c5"] {
     expect session.respond(line) == "You've already used your patch.\n\nYour snip? (7 left)"
@@ -218,7 +227,7 @@ test "a second patch is refused whichever cell it names, and the patched cell ca
 }
 
 test "the computer's snip can be patched, and it may make that snip again on its next turn" {
-  var session = Session(1, :normal, usual, :computer)
+  var session = dealt(first: :computer)
   expect session.open().contains("\nThe computer snips e7.\n")
   reply = session.respond("patch e7")
   expect reply.starts_with("You patch e7.\n  Yours        +0\n  Computer's  -12\n\nThe wedge ")
@@ -227,14 +236,8 @@ test "the computer's snip can be patched, and it may make that snip again on its
   expect session.respond("c8").contains("\nThe computer snips e7.\n")
 }
 
-// The computer has made the first and last of these three snips.
-fn holding_diamond(names: Str) -> Session {
-  game = game_after(names, Pairing { human: :diamond, computer: :bottom }, :computer)
-  Session { game, level: :normal, rng: random.new(0) }
-}
-
 test "a patch can turn a gash back into a window" {
-  var session = holding_diamond("a8 b8 a7")
+  var session = resumed(game_after("a8 b8 a7", with_diamond, first: :computer))
   before = session.respond("show")
   expect before.contains(" Yours: 3 ") and before.contains(" Computer's: 52\n")
   reply = session.respond("patch a7")
@@ -243,40 +246,31 @@ test "a patch can turn a gash back into a window" {
 }
 
 test "a patch can split a hole" {
-  var session = holding_diamond("a3 a4 a5")
+  var session = resumed(game_after("a3 a4 a5", with_diamond, first: :computer))
   reply = session.respond("patch a4")
   expect reply.starts_with("You patch a4.\n  Yours       -16\n  Computer's   -8\n\n")
   expect reply.contains(" h        4 pinholes x 4 = 16       16 pinholes x 2 = 32\n\n")
 }
 
 test "a patch that would be loose is refused, and can still be used elsewhere" {
-  var session = opened()
-  for name in ["a1", "a2"] { _ = session.respond(name) }
+  var session = dealt().after_typing("a1 a2")
   refusal = "Patching a1 would leave a loose piece, as there's no paper beside it."
   expect session.respond(each("patch a1", "try patch a1")) == "{refusal}\n\nYour snip? (5 left)"
   expect session.respond("patch e8").starts_with("You patch e8.\n")
 }
 
-fn after_typing(take session: Session, names: Str) -> Session {
-  _ = session.open()
-  for name in names.words() { _ = session.respond(name) }
-  session
-}
-
-fn going_second(names: Str) -> Session { after_typing(Session(1, :hard, usual, :computer), names) }
-
 const too_late = "It's too late to patch, as the computer has no snips left.\n\nYour snip? (1 left)"
 
 // g8 could be patched a turn earlier, a8 is still there, and h8 has no paper beside it.
 test "a patch after the computer's last snip is refused whichever cell it names, at no cost" {
-  var session = going_second("h8 g8 b3 a4 d7 a5")
+  var session = dealt(level: :hard, first: :computer).after_typing("h8 g8 b3 a4 d7 a5")
   expect session.respond("{each("patch", "try patch")} {each("g8", "a8", "h8")}") == too_late
   expect session.respond("patch h1").starts_with("That isn't a cell of the wedge or a command.")
   expect session.respond("a8").ends_with("\nIt's a draw, at 35 each.")
 }
 
 test "going second, the sixth turn's patch is in time, and a later one is refused as used" {
-  var session = going_second("h8 g8 b3 a4 d7")
+  var session = dealt(level: :hard, first: :computer).after_typing("h8 g8 b3 a4 d7")
   reply = session.respond("patch g8")
   expect reply.starts_with("You patch g8.\n  Yours      +100\n  Computer's  +14\n")
   expect reply.ends_with("\nYour snip? (2 left)")
@@ -285,19 +279,15 @@ test "going second, the sixth turn's patch is in time, and a later one is refuse
     == "You've already used your patch.\n\nYour snip? (1 left)"
 }
 
-fn last_turn_going_first() -> Session {
-  after_typing(Session(159, :normal, usual, :human), "h8 g8 b3 b8 c6 c3")
-}
-
 test "going first, the seventh turn's patch is in time" {
-  var session = last_turn_going_first()
+  var session = dealt(seed: 159).after_typing("h8 g8 b3 b8 c6 c3")
   reply = session.respond("patch c6")
   expect reply.starts_with("You patch c6.\n  Yours       -16\n  Computer's  -16\n")
   expect reply.ends_with("\nYour snip? (1 left)")
 }
 
 test "an unused patch isn't offered after the last snip" {
-  var session = last_turn_going_first()
+  var session = dealt(seed: 159).after_typing("h8 g8 b3 b8 c6 c3")
   reply = session.respond("c4")
   expect reply.contains("\nThe computer snips a2.\n") and session.is_finished()
   expect reply.ends_with("\nThe computer wins, 127 to 115.")
@@ -308,7 +298,7 @@ test "a patch is too late exactly when the computer has been seen to snip seven 
   pairing: Pairing,
   first: Player,
 ) {
-  var session = Session(seed, :easy, pairing, first), rng = random.new(seed)
+  var session = dealt(seed, :easy, pairing, first), rng = random.new(seed)
   var transcript = session.open()
   while rng.choice(session.game.choices()) is some(next) {
     gone = rng.choice(session.game.wedge.snipped) else panic("the paper comes with snips")

@@ -1,5 +1,5 @@
 import random
-import ./helpers { are_beside, cell, game_after, snipped, usual }
+import ./helpers { are_beside, cell, game_after, snipped, usual, with_diamond }
 import ./sheet { unfold }
 import ./sketch { Sketch }
 import ./wedge { all_cells }
@@ -93,8 +93,6 @@ test "the ending draws each player's own sheet" {
   expect read_large(text.lines()[3..], 0) == unfold(game.wedge, :left).fills
   expect read_large(text.lines()[3..], 40) == unfold(game.wedge, :bottom).fills
 }
-
-const with_diamond = Pairing { human: :diamond, computer: :bottom }
 
 fn diamond_effects(gone: Str, name: Str) -> Text {
   effects(with_diamond, snipped(gone), snipped("{gone} {name}"))
