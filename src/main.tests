@@ -11,6 +11,16 @@ test "quitting, or the end of the input, leaves the game unfinished" with scenar
   })
 }
 
+test "lines after the end of a game get no reply" with scenarios {
+  options = "--seed 0 --level easy --computer-first --fold diamond --computer-fold left"
+  whole_game = "a1\na2\nd4\nh8\nb5\ng8\npatch a1\nhint\nc3\n"
+  scenarios.run(main, autostart: false, () => {
+    result = run_command(options, input: "{whole_game}help\nquit\n")
+    expect result.exit_code == 0 and result.stderr == ""
+    expect result.stdout.ends_with("\nYou win, 102 to 71!\n")
+  })
+}
+
 test "the seed that's printed plays the same game again" with scenarios {
   scenarios.run(main, autostart: false, () => {
     first = run_command("--computer-first", input: "c8\na5\n")

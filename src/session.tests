@@ -68,6 +68,12 @@ test "a line that isn't an allowed snip or patch costs nothing" {
   expect session.respond("PATCH E8") == untouched.respond("patch e8")
 }
 
+test "extra spaces and tabs in a line don't matter" {
+  (spaced, plain) = each(("try\tpatch   A3", "try patch a3"), ("   ", "show"))
+  var session = dealt()
+  expect session.respond(spaced) == session.respond(plain)
+}
+
 test "any line gets an answer" (line: Text) {
   var session = dealt()
   expect not session.respond(line).is_empty()
@@ -82,6 +88,13 @@ test "a snip is made, in either case and with spaces around it, and the computer
   snipped = session.game.wedge.snipped
   expect snipped.size == 5 and snipped[3] == cell("c8")
   expect reply.contains("\nThe computer snips {snipped[4].name()}.\n")
+}
+
+test "the last cell of the slope is refused for the player's sheet alone, against a diamond" {
+  pairing = Pairing { human: :left, computer: :diamond }
+  var session = dealt(seed: 78, pairing: pairing).after_typing("a1 b2 c3")
+  expect session.respond("g7")
+    == "Snipping g7 would break your snowflake apart.\n\nYour snip? (4 left)"
 }
 
 test "a snip that joins three kinds of hole is reported within 80 columns" {
@@ -131,6 +144,18 @@ test "a patch can split a hole" {
   reply = session.respond("patch a4")
   expect reply.starts_with("You patch a4.\n  Yours       -16\n  Computer's   -8\n\n")
   expect reply.contains(" h        4 pinholes x 4 = 16       16 pinholes x 2 = 32\n\n")
+}
+
+test "a patch can forbid a snip that was allowed" {
+  var session = dealt().after_typing("a1")
+  expect session.respond("try a2").starts_with("""
+    If you snip a2:
+      Yours       -10  1 gash of size 20, from 4 pinholes and 1 petal
+      Computer's   -4  4 petals of size 5, from 12 pinholes
+    """)
+  expect session.respond("patch a1").starts_with("You patch a1.\n")
+  expect session.respond("a2")
+    == "Snipping a2 would break both snowflakes apart.\n\nYour snip? (6 left)"
 }
 
 test "the computer's snip can be patched, and it may make that snip again on its next turn" {
@@ -230,6 +255,19 @@ test "a hint names an allowed snip, and doesn't change how the game goes" {
 test "a hint looks 4 snips ahead, whatever the session's level" {
   var session = resumed(game_after("d4 c6 b5 b8 a1 f7"), each(Level.all))
   expect session.respond("hint").starts_with("b3 looks good. If you snip b3:\n")
+}
+
+test "a hint still works once it's too late to patch" {
+  pairing = Pairing { human: :diamond, computer: :left }
+  var session = dealt(0, :easy, pairing, first: :computer).after_typing("a1 a2 d4 h8 b5 g8")
+  expect session.respond("patch a1") == too_late
+  expect session.respond("hint") == """
+    c3 looks good. If you snip c3:
+      Yours       +16  4 petals of size 3, from 4 pinholes
+      Computer's   +0  4 petals of size 4, from 4 petals
+
+    Your snip? (1 left)
+    """
 }
 
 // --- The help ---
