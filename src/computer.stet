@@ -155,10 +155,10 @@ pub fn choose(game: Game, level: Level, edit rng: random.Rng) -> Cell? {
     is_best_snip(cell, game.pairing, game.wedge, game.to_move, min(level.depth, game.turns_left))
   }
 
-  var choices = game.choices()
-  rng.shuffle(edit choices)
-  best = try choices.max_by(cell => rating(game, cell, level))
-  prove every cell in choices { rating(game, cell, level).0 <= rating(game, best, level).0 }
+  var allowed = game.allowed_snips()
+  rng.shuffle(edit allowed)
+  best = try allowed.max_by(cell => rating(game, cell, level))
+  prove every cell in allowed { rating(game, cell, level).0 <= rating(game, best, level).0 }
   prove every cell: Cell {
     if can_snip(game.pairing, game.wedge, cell) {
       rating(game, cell, level).0 <= rating(game, best, level).0

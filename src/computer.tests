@@ -7,7 +7,7 @@ fn plain_forecast(game: Game, depth: Int) -> Int {
     - game.to_move.rival().score(game.pairing, game.wedge)
   if depth == 0 { return lead }
   var leads = List<Int>()
-  for cell in game.choices() {
+  for cell in game.allowed_snips() {
     var next = copy game
     next.snip(cell)
     leads.push(-plain_forecast(next, depth - 1))
@@ -20,7 +20,9 @@ test "the computer's snip is the best that a plain search finds" {
   (level, turns_left) = each((Level.easy, 9), (Level.normal, 9), (Level.normal, 1), (Level.hard, 3))
   var rng = random.new(each(0..3))
   var game = Game.deal(edit rng, each(all_pairings()), each(Player.all))
-  while game.turns_left > turns_left { game.snip(rng.choice(game.choices()) else panic("stuck")) }
+  while game.turns_left > turns_left {
+    game.snip(rng.choice(game.allowed_snips()) else panic("stuck"))
+  }
 
   depth = min(level.depth, turns_left)
   best = plain_forecast(game, depth)

@@ -86,13 +86,13 @@ pub spec fn can_snip(pairing: Pairing, wedge: Wedge, cell: Cell) -> Bool {
   not wedge.snipped.has(cell) and both_are_whole(pairing, wedge.without(cell))
 }
 
-pub type Refusal = already_gone | breaks(Player) | breaks_both | game_over
+pub type SnipRefusal = already_gone | breaks(Player) | breaks_both | game_over
 
 spec fn would_break(pairing: Pairing, wedge: Wedge, cell: Cell, player: Player) -> Bool {
   not all_paper_is_connected(player.sheet(pairing, wedge.without(cell)))
 }
 
-fn refusal(pairing: Pairing, wedge: Wedge, cell: Cell) -> Refusal? {
+fn snip_refusal(pairing: Pairing, wedge: Wedge, cell: Cell) -> SnipRefusal? {
   claim (result is none) == can_snip(pairing, wedge, cell)
 
   // The reason is true, and names the right player's snowflake.
@@ -188,19 +188,19 @@ pub fn Game.snips_left(self, player: Player) -> Int {
 }
 
 // Lists the cells that the player to move may snip.
-pub fn Game.choices(self) -> List<Cell> {
+pub fn Game.allowed_snips(self) -> List<Cell> {
   claim every cell: Cell {
     result.has(cell) == (@turns_left > 0 and can_snip(@pairing, @wedge, cell))
   }
 
   if @turns_left == 0 { return [] }
-  all_cells().filter(cell => refusal(@pairing, @wedge, cell) is none)
+  all_cells().filter(cell => snip_refusal(@pairing, @wedge, cell) is none)
 }
 
 pub fn Game.is_over(self) -> Bool {
   claim result == (@turns_left == 0 or every cell: Cell { not can_snip(@pairing, @wedge, cell) })
 
-  @choices().is_empty()
+  @allowed_snips().is_empty()
 }
 
 // Makes the snip for the player to move.
@@ -209,8 +209,12 @@ pub fn Game.snip(edit self, cell: Cell) {
   claim if fails { self == old self }
 
   // The caller gets the reason that was found, and no other.
-  claim if fails Refusal(reason) {
-    if @turns_left == 0 { reason == :game_over } else { refusal(@pairing, @wedge, cell) == reason }
+  claim if fails SnipRefusal(reason) {
+    if @turns_left == 0 {
+      reason == :game_over
+    } else {
+      snip_refusal(@pairing, @wedge, cell) == reason
+    }
   }
 
   claim if succeeds {
@@ -228,8 +232,8 @@ pub fn Game.snip(edit self, cell: Cell) {
     }
   }
 
-  if @turns_left == 0 { fail Refusal.game_over }
-  if refusal(@pairing, @wedge, cell) is some(reason) { fail reason }
+  if @turns_left == 0 { fail SnipRefusal.game_over }
+  if snip_refusal(@pairing, @wedge, cell) is some(reason) { fail reason }
   @wedge = @wedge.without(cell)
   @to_move = @to_move.rival()
   @turns_left -= 1

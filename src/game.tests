@@ -57,7 +57,7 @@ test "a deal has to be level for the sheets in play" (pairing: Pairing, player: 
 test "a dealt game can be played to its last turn" (seed: u32, pairing: Pairing, first: Player) {
   var rng = random.new(seed), game = Game.deal(edit rng, pairing, first)
   expect game.wedge.snipped.size == 3
-  while rng.choice(game.choices()) is some(cell) { game.snip(cell) }
+  while rng.choice(game.allowed_snips()) is some(cell) { game.snip(cell) }
   expect game.turns_left == 0 and game.to_move == first and Set.of(game.wedge.snipped).size == 17
 }
 
@@ -78,7 +78,9 @@ test "a patch with no paper beside it is refused, even if a corner touches" {
 
 test "just the gone cells with paper beside them can be patched" (seed: u32, pairing: Pairing) {
   var rng = random.new(seed), game = Game.deal(edit rng, pairing, :human)
-  while game.turns_left > 2 { game.snip(rng.choice(game.choices()) else panic("stuck")) }
+  while game.turns_left > 2 {
+    game.snip(rng.choice(game.allowed_snips()) else panic("stuck"))
+  }
 
   paper = all_cells().filter(cell => not game.wedge.is_snipped(cell))
   for cell in all_cells() {
@@ -87,7 +89,7 @@ test "just the gone cells with paper beside them can be patched" (seed: u32, pai
       expect trial.patch(cell) fails :still_there
     } else if paper.any(other => are_beside(other, cell)) {
       trial.patch(cell)
-      expect trial.choices().has(cell)
+      expect trial.allowed_snips().has(cell)
     } else {
       expect trial.patch(cell) fails :loose
     }

@@ -43,7 +43,7 @@ fn help(pairing: Pairing) -> Text {
 
 type Command =
   | snip(Cell)
-  | preview(Cell)
+  | preview_snip(Cell)
   | patch(Cell)
   | preview_patch(Cell)
   | hint
@@ -68,7 +68,7 @@ fn parse(line: Str) -> Command? {
   typed = line.lower_ascii()
   match typed.words().list() {
     [] | ["show"] => :show
-    ["try", name] => :preview(try Cell.from_name(name))
+    ["try", name] => :preview_snip(try Cell.from_name(name))
     ["patch", name] => :patch(try Cell.from_name(name))
     ["try", "patch", name] => :preview_patch(try Cell.from_name(name))
     ["hint"] => :hint
@@ -167,7 +167,7 @@ pub fn Session.respond(edit self, line: Str) -> Text {
 
   match command {
     :snip(cell) => @snip(cell)
-    :preview(cell) => @ask(@preview(cell))
+    :preview_snip(cell) => @ask(@preview_snip(cell))
     :patch(cell) => @patch(cell)
     :preview_patch(cell) => @ask(@preview_patch(cell))
     :hint => @ask(@hint())
@@ -191,14 +191,14 @@ fn Session.snip(edit self, cell: Cell) -> Text {
   claim if old @game.to_move == :human { snip_is_answered(old self, cell, self) }
 
   before = @game.wedge
-  @game.snip(cell) catch reason { return @ask(view.refusal(cell, reason)) }
-  "You snip {cell.name()}.\n{view.effects(@game.pairing, before, @game.wedge)}\n{@play_on()}"
+  @game.snip(cell) catch reason { return @ask(view.snip_refusal(cell, reason)) }
+  "You snip {cell.name()}.\n{view.snip_effects(@game.pairing, before, @game.wedge)}\n{@play_on()}"
 }
 
-fn Session.preview(self, cell: Cell) -> Text {
+fn Session.preview_snip(self, cell: Cell) -> Text {
   var trial = copy @game
-  trial.snip(cell) catch reason { return view.refusal(cell, reason) }
-  "If you snip {cell.name()}:\n{view.effects(@game.pairing, @game.wedge, trial.wedge)}"
+  trial.snip(cell) catch reason { return view.snip_refusal(cell, reason) }
+  "If you snip {cell.name()}:\n{view.snip_effects(@game.pairing, @game.wedge, trial.wedge)}"
 }
 
 fn Session.patch(edit self, cell: Cell) -> Text {
@@ -206,14 +206,14 @@ fn Session.patch(edit self, cell: Cell) -> Text {
 
   before = @game.wedge
   @game.patch(cell) catch reason { return @ask(view.patch_refusal(cell, reason)) }
-  changes = view.score_changes(@game.pairing, before, @game.wedge)
+  changes = view.patch_effects(@game.pairing, before, @game.wedge)
   @ask("You patch {cell.name()}.\n{changes}\n\n{view.board(@game)}")
 }
 
 fn Session.preview_patch(self, cell: Cell) -> Text {
   var trial = copy @game
   trial.patch(cell) catch reason { return view.patch_refusal(cell, reason) }
-  "If you patch {cell.name()}:\n{view.score_changes(@game.pairing, @game.wedge, trial.wedge)}"
+  "If you patch {cell.name()}:\n{view.patch_effects(@game.pairing, @game.wedge, trial.wedge)}"
 }
 
 fn Session.suggestion(self) -> Cell? {
@@ -229,7 +229,7 @@ fn Session.suggestion(self) -> Cell? {
 
 fn Session.hint(self) -> Text {
   cell = @suggestion() else return "The game is over."
-  "{cell.name()} looks good. {@preview(cell)}"
+  "{cell.name()} looks good. {@preview_snip(cell)}"
 }
 
 // Lets the computer snip if it's its turn, and then asks for the next snip or ends the game.
@@ -245,7 +245,7 @@ fn Session.play_on(edit self) -> Text {
     before = @game.wedge
     @game.snip(cell) catch _ { panic("the computer only chooses snips that are allowed") }
     report =
-      "The computer snips {cell.name()}.\n{view.effects(@game.pairing, before, @game.wedge)}\n"
+      "The computer snips {cell.name()}.\n{view.snip_effects(@game.pairing, before, @game.wedge)}\n"
   }
 
   "{report}\n{if @game.is_over() { view.ending(@game) } else { @ask(view.board(@game)) }}"

@@ -229,7 +229,7 @@ test "a patch is too late exactly when the computer has been seen to snip seven 
 ) {
   var session = dealt(seed, :easy, pairing, first), rng = random.new(seed)
   var transcript = session.open()
-  while rng.choice(session.game.choices()) is some(next) {
+  while rng.choice(session.game.allowed_snips()) is some(next) {
     gone = rng.choice(session.game.wedge.snipped) else panic("the paper comes with snips")
     is_late = transcript.count("The computer snips ") == 7
     for line in ["patch {gone.name()}", "try patch {gone.name()}", "patch {next.name()}"] {
@@ -359,7 +359,10 @@ test "a game that runs out of snips ends early, and unfolds" (
   game = Game.start(usual, wedge, first) else panic("this wedge is whole, and its own mirror image")
   var session = resumed(game, level, seed), rng = random.new(seed)
   var reply = session.open()
-  while rng.choice(session.game.choices()) is some(cell) { reply = session.respond(cell.name()) }
+  while rng.choice(session.game.allowed_snips()) is some(cell) {
+    reply = session.respond(cell.name())
+  }
+
   expect session.is_finished() and session.game.turns_left == 10
   expect reply.ends_with(view.ending(session.game))
 }

@@ -1,5 +1,5 @@
 // Draws the game as lines of text.
-import ./game { Game, Pairing, PatchRefusal, Player, Refusal }
+import ./game { Game, Pairing, PatchRefusal, Player, SnipRefusal }
 import ./regions { Hole, find_holes }
 import ./score { Kind, kind_of }
 import ./sheet { Fill, Sheet, width }
@@ -41,14 +41,14 @@ fn small_picture(sheet: Sheet) -> List<Text> {
 }
 
 fn wedge_picture(game: Game) -> List<Text> {
-  choices = game.choices()
+  allowed = game.allowed_snips()
   var lines = List<Text>(), letters = "  "
   for row in 0..side {
     var line = "{row + 1} "
     for column in 0..=row {
       cell = Cell { row, column }
       line.add(
-        if game.wedge.is_snipped(cell) { " ." } else if choices.has(cell) { " #" } else { " +" }
+        if game.wedge.is_snipped(cell) { " ." } else if allowed.has(cell) { " #" } else { " +" }
       )
     }
 
@@ -153,12 +153,7 @@ fn score_change(player: Player, pairing: Pairing, before: Wedge, after: Wedge) -
   "  {owner(player).pad_end(10)} {signed.pad_start(4)}"
 }
 
-// Says what a patch did to each score.
-pub fn score_changes(pairing: Pairing, before: Wedge, after: Wedge) -> Text {
-  Player.all.map(player => score_change(player, pairing, before, after)).join("\n")
-}
-
-fn effect_on(player: Player, pairing: Pairing, before: Wedge, after: Wedge) -> Text {
+fn hole_change(player: Player, pairing: Pairing, before: Wedge, after: Wedge) -> Text {
   had = find_holes(player.sheet(pairing, before))
   has = find_holes(player.sheet(pairing, after))
   lost = had.filter(hole => not has.has(hole))
@@ -167,15 +162,25 @@ fn effect_on(player: Player, pairing: Pairing, before: Wedge, after: Wedge) -> T
   // The holes that one snip makes are mirror images, so they're all the same size.
   size = made.first()?.size else panic("a snip opens or widens a hole")
   origin = if lost.is_empty() { "" } else { ", from {listed(lost)}" }
-  "{score_change(player, pairing, before, after)}  {listed(made)} of size {size}{origin}"
+  "{listed(made)} of size {size}{origin}"
 }
 
-// Says what one snip did to each snowflake.
-pub fn effects(pairing: Pairing, before: Wedge, after: Wedge) -> Text {
-  "{effect_on(:human, pairing, before, after)}\n{effect_on(:computer, pairing, before, after)}"
+// Says what a snip did to each player's score and holes.
+pub fn snip_effects(pairing: Pairing, before: Wedge, after: Wedge) -> Text {
+  lines = Player.all.map(player => {
+    "{score_change(player, pairing, before, after)}  {hole_change(player, pairing, before, after)}"
+  })
+
+  lines.join("\n")
 }
 
-pub fn refusal(cell: Cell, reason: Refusal) -> Text {
+// Says what a patch did to each player's score.
+pub fn patch_effects(pairing: Pairing, before: Wedge, after: Wedge) -> Text {
+  lines = Player.all.map(player => score_change(player, pairing, before, after))
+  lines.join("\n")
+}
+
+pub fn snip_refusal(cell: Cell, reason: SnipRefusal) -> Text {
   match reason {
     :already_gone => "{cell.name()} is already gone."
     :breaks(:human) => "Snipping {cell.name()} would break your snowflake apart."

@@ -21,19 +21,19 @@ test "the board shows the wedge, both snowflakes and how their scores add up" {
 }
 
 test "a snip's effects name the holes that it makes and merges" {
-  expect effects(usual, snipped(""), snipped("a5")) == """
+  expect snip_effects(usual, snipped(""), snipped("a5")) == """
       Yours        +8  4 pinholes of size 2
       Computer's  +16  8 pinholes of size 1
     """
-  expect effects(usual, snipped("a3 a5 b5"), snipped("a3 a5 b5 a4")) == """
+  expect snip_effects(usual, snipped("a3 a5 b5"), snipped("a3 a5 b5 a4")) == """
       Yours       +24  4 windows of size 8, from 4 pinholes and 4 petals
       Computer's   +8  8 petals of size 4, from 16 pinholes
     """
-  expect effects(usual, snipped("a1 a2"), snipped("a1 a2 b2")) == """
+  expect snip_effects(usual, snipped("a1 a2"), snipped("a1 a2 b2")) == """
       Yours        +0  1 gash of size 16, from 1 gash
       Computer's   +0  4 petals of size 4, from 4 petals
     """
-  expect effects(usual, snipped("a1"), snipped("a1 a2"))
+  expect snip_effects(usual, snipped("a1"), snipped("a1 a2"))
     .starts_with("  Yours        -2  1 gash of size 12")
 }
 
@@ -55,7 +55,7 @@ test "a snip's effects fit in 80 columns, whatever holes it joins" (seed: u32, p
     var wedge = Wedge {}
     while rng.choice(branches(wedge, last)) is some(cell) {
       wedge = wedge.without(cell)
-      for line in effects(pairing, wedge, wedge.without(last)).lines() {
+      for line in snip_effects(pairing, wedge, wedge.without(last)).lines() {
         expect line.char_count() <= 80
       }
     }
@@ -69,8 +69,9 @@ test "the ending names the winner" {
 }
 
 test "a refusal says whose snowflake would break" {
-  expect refusal(cell("a8"), :breaks(:human)) == "Snipping a8 would break your snowflake apart."
-  expect refusal(cell("a8"), :breaks(:computer))
+  expect snip_refusal(cell("a8"), :breaks(:human))
+    == "Snipping a8 would break your snowflake apart."
+  expect snip_refusal(cell("a8"), :breaks(:computer))
     == "Snipping a8 would break the computer's snowflake apart."
 }
 
@@ -94,38 +95,38 @@ test "the ending draws each player's own sheet" {
   expect read_large(text.lines()[3..], 40) == unfold(game.wedge, :bottom).fills
 }
 
-fn diamond_effects(gone: Str, name: Str) -> Text {
-  effects(with_diamond, snipped(gone), snipped("{gone} {name}"))
+fn diamond_snip_effects(gone: Str, name: Str) -> Text {
+  snip_effects(with_diamond, snipped(gone), snipped("{gone} {name}"))
 }
 
 test "a notch in the slope is in the diamond's rim" {
-  expect each(diamond_effects("", "d4"), diamond_effects("d4", "e5")) == """
+  expect each(diamond_snip_effects("", "d4"), diamond_snip_effects("d4", "e5")) == """
       Yours       +16  4 pinholes of size 1
       Computer's   +8  4 pinholes of size 1
     """
-  expect diamond_effects("d4 e5", "d5") == """
+  expect diamond_snip_effects("d4 e5", "d5") == """
       Yours        +0  4 petals of size 3, from 8 pinholes
       Computer's   +4  4 petals of size 4, from 8 pinholes
     """
 }
 
 test "a notch in one of the diamond's creases opens into two holes" {
-  expect diamond_effects("a3 a4", "a5") == """
+  expect diamond_snip_effects("a3 a4", "a5") == """
       Yours       +16  2 windows of size 6, from 2 petals
       Computer's  +24  8 petals of size 3, from 8 pinholes
     """
 }
 
 test "a notch in both of the diamond's creases opens into one hole" {
-  expect diamond_effects("", "a8") == """
+  expect diamond_snip_effects("", "a8") == """
       Yours        +8  1 petal of size 4
       Computer's   +8  4 pinholes of size 2
     """
-  expect diamond_effects("a8", "b8") == """
+  expect diamond_snip_effects("a8", "b8") == """
       Yours        +8  1 window of size 8, from 1 petal
       Computer's  +12  4 petals of size 4, from 4 pinholes
     """
-  expect diamond_effects("a8 b8", "a7") == """
+  expect diamond_snip_effects("a8 b8", "a7") == """
       Yours       -13  1 gash of size 12, from 1 window
       Computer's  +32  4 windows of size 6, from 4 petals
     """
