@@ -82,40 +82,6 @@ fn both_hold(pairing: Pairing, wedge: Wedge) -> Bool {
   is_one_piece(unfold(wedge, pairing.human)) and is_one_piece(unfold(wedge, pairing.computer))
 }
 
-pub spec fn can_snip(pairing: Pairing, wedge: Wedge, cell: Cell) -> Bool {
-  not wedge.snipped.has(cell) and both_are_whole(pairing, wedge.without(cell))
-}
-
-pub type SnipRefusal = already_gone | breaks(Player) | breaks_both | game_over
-
-spec fn would_break(pairing: Pairing, wedge: Wedge, cell: Cell, player: Player) -> Bool {
-  not all_paper_is_connected(player.sheet(pairing, wedge.without(cell)))
-}
-
-fn snip_refusal(pairing: Pairing, wedge: Wedge, cell: Cell) -> SnipRefusal? {
-  claim (result is none) == can_snip(pairing, wedge, cell)
-
-  // The reason is true, and names the right player's snowflake.
-  claim (result is some(:already_gone)) == wedge.snipped.has(cell)
-  claim if not wedge.snipped.has(cell) {
-    every player: Player {
-      would_break(pairing, wedge, cell, player)
-        == (result == :breaks(player) or result == :breaks_both)
-    }
-  }
-
-  if wedge.is_snipped(cell) { return :already_gone }
-  after = wedge.without(cell)
-  human_holds = is_one_piece(Player.human.sheet(pairing, after))
-  computer_holds = is_one_piece(Player.computer.sheet(pairing, after))
-  match (human_holds, computer_holds) {
-    (true, true) => none
-    (false, true) => :breaks(:human)
-    (true, false) => :breaks(:computer)
-    (false, false) => :breaks_both
-  }
-}
-
 pub type Game {
   pub readonly pairing: Pairing,
   pub readonly wedge: Wedge,
@@ -203,6 +169,54 @@ pub fn Game.is_over(self) -> Bool {
   @allowed_snips().is_empty()
 }
 
+// Returns the player with the higher score, or none if they're level.
+pub fn Game.leader(self) -> Player? {
+  spec yours = score(Player.human.sheet(@pairing, @wedge))
+  spec theirs = score(Player.computer.sheet(@pairing, @wedge))
+  claim (result is some(:human)) == (yours > theirs)
+  claim (result is some(:computer)) == (theirs > yours)
+
+  lead = Player.human.score(@pairing, @wedge) - Player.computer.score(@pairing, @wedge)
+  if lead > 0 { :human } else if lead < 0 { :computer } else { none }
+}
+
+// --- The snip ---
+
+pub type SnipRefusal = already_gone | breaks(Player) | breaks_both | game_over
+
+// This takes a wedge and not a game, so that the claims about looking ahead can use it too.
+pub spec fn can_snip(pairing: Pairing, wedge: Wedge, cell: Cell) -> Bool {
+  not wedge.snipped.has(cell) and both_are_whole(pairing, wedge.without(cell))
+}
+
+spec fn would_break(pairing: Pairing, wedge: Wedge, cell: Cell, player: Player) -> Bool {
+  not all_paper_is_connected(player.sheet(pairing, wedge.without(cell)))
+}
+
+fn snip_refusal(pairing: Pairing, wedge: Wedge, cell: Cell) -> SnipRefusal? {
+  claim (result is none) == can_snip(pairing, wedge, cell)
+
+  // The reason is true, and names the right player's snowflake.
+  claim (result is some(:already_gone)) == wedge.snipped.has(cell)
+  claim if not wedge.snipped.has(cell) {
+    every player: Player {
+      would_break(pairing, wedge, cell, player)
+        == (result == :breaks(player) or result == :breaks_both)
+    }
+  }
+
+  if wedge.is_snipped(cell) { return :already_gone }
+  after = wedge.without(cell)
+  human_holds = is_one_piece(Player.human.sheet(pairing, after))
+  computer_holds = is_one_piece(Player.computer.sheet(pairing, after))
+  match (human_holds, computer_holds) {
+    (true, true) => none
+    (false, true) => :breaks(:human)
+    (true, false) => :breaks(:computer)
+    (false, false) => :breaks_both
+  }
+}
+
 // Makes the snip for the player to move.
 pub fn Game.snip(edit self, cell: Cell) {
   claim succeeds == (old @turns_left > 0 and can_snip(@pairing, old @wedge, cell))
@@ -239,6 +253,8 @@ pub fn Game.snip(edit self, cell: Cell) {
   @turns_left -= 1
 }
 
+// --- The patch ---
+
 pub type PatchRefusal = already_used | game_over | too_late | still_there | loose
 
 pub spec fn Game.can_patch(self, cell: Cell) -> Bool {
@@ -247,6 +263,19 @@ pub spec fn Game.can_patch(self, cell: Cell) -> Bool {
     and @snips_left(:computer) >= 1
     and @wedge.snipped.has(cell)
     and both_are_whole(@pairing, @wedge.patched(cell))
+}
+
+fn Game.patch_refusal(self, cell: Cell) -> PatchRefusal? {
+  claim (result is none) == @can_patch(cell)
+
+  if @is_patch_used { return :already_used }
+  if @is_over() { return :game_over }
+  if @snips_left(:computer) == 0 { return :too_late }
+  if not @wedge.is_snipped(cell) { return :still_there }
+
+  // A cell with no paper beside it would come back as a separate piece.
+  if not both_hold(@pairing, @wedge.patched(cell)) { return :loose }
+  none
 }
 
 // Puts a gone cell back, without using a turn.
@@ -280,27 +309,10 @@ pub fn Game.patch(edit self, cell: Cell) {
   // A patch never leaves the player stuck, as its cell can be snipped again.
   claim if succeeds { @turns_left > 0 and can_snip(@pairing, @wedge, cell) }
 
-  if @is_patch_used { fail PatchRefusal.already_used }
-  if @is_over() { fail PatchRefusal.game_over }
-  if @snips_left(:computer) == 0 { fail PatchRefusal.too_late }
-  if not @wedge.is_snipped(cell) { fail PatchRefusal.still_there }
-
-  // A cell with no paper beside it would come back as a separate piece.
+  if @patch_refusal(cell) is some(reason) { fail reason }
   after = @wedge.patched(cell)
-  if not both_hold(@pairing, after) { fail PatchRefusal.loose }
   proof same_snips_unfold_alike(after.without(cell), @wedge, @pairing.human)
   proof same_snips_unfold_alike(after.without(cell), @wedge, @pairing.computer)
   @wedge = after
   @is_patch_used = true
-}
-
-// Returns the player with the higher score, or none if they're level.
-pub fn Game.leader(self) -> Player? {
-  spec yours = score(Player.human.sheet(@pairing, @wedge))
-  spec theirs = score(Player.computer.sheet(@pairing, @wedge))
-  claim (result is some(:human)) == (yours > theirs)
-  claim (result is some(:computer)) == (theirs > yours)
-
-  lead = Player.human.score(@pairing, @wedge) - Player.computer.score(@pairing, @wedge)
-  if lead > 0 { :human } else if lead < 0 { :computer } else { none }
 }
