@@ -2,45 +2,10 @@
 import random
 import ./command { parse }
 import ./computer { Level, is_best_snip }
-import ./game { Game, Pairing, Player, can_snip, snips_each }
+import ./game { Game, Pairing, Player, can_snip }
+import ./help
 import ./view
 import ./wedge { Cell, Wedge }
-
-fn help(pairing: Pairing) -> Text {
-  """
-    Two folded sheets are stacked, and every snip goes through both. You and the
-    computer get {snips_each} snips each, and the snowflake with the higher score wins.
-
-    Two of the wedge's edges are creases of a sheet, and the third is its rim. Holes
-    that meet across a crease are one, and a notch in the rim is a hole too. Every
-    hole scores by its size in squares, and by its sheet's fold:
-
-    {view.folds(pairing)}
-
-    A window scores most, until someone widens it into a gash.
-
-    Once a game, you may patch a cell that's gone, if there's paper beside it. That
-    puts it back in both sheets, where either of you may snip it again. A patch
-    doesn't use your turn or a snip, and the computer has none.
-
-    You may patch only while the computer has a snip left. So if it goes first,
-    your last turn is too late for a patch.
-
-    To choose the folds, start a game with --fold NAME for yours, and
-    --computer-fold NAME for the computer's. NAME is left, bottom or diamond, or
-    any to let the seed pick.
-
-    In the wedge, # can be snipped, . is gone, and + holds a snowflake together.
-      c5            snip that cell
-      try c5        see what that snip would do, without making it
-      patch c5      put that cell back
-      try patch c5  see what that patch would do, without using it
-      hint          ask for a good snip
-      show          draw the board again
-      help          print this again
-      quit          leave the game
-    """
-}
 
 // The computer's turn came on this wedge, and `after` is the game once it's done. It makes exactly
 // one allowed snip, a best one for its level, or none if the game is over.
@@ -109,7 +74,7 @@ pub fn Session.open(edit self) -> Text {
   claim @has_quit == old @has_quit and @game.is_patch_used == old @game.is_patch_used
 
   dealt = @game.wedge.snipped.map(cell => cell.name()).join(", ")
-  "{help(@game.pairing)}\n\nThe paper comes with {dealt} already snipped.\n{@play_on()}"
+  "{help.text(@game.pairing)}\n\nThe paper comes with {dealt} already snipped.\n{@play_on()}"
 }
 
 pub fn Session.respond(edit self, line: Str) -> Text {
@@ -135,7 +100,7 @@ pub fn Session.respond(edit self, line: Str) -> Text {
     :preview_patch(cell) => @ask(@preview_patch(cell))
     :hint => @ask(@hint())
     :show => @ask(view.board(@game))
-    :help => @ask(help(@game.pairing))
+    :help => @ask(help.text(@game.pairing))
     :quit => @quit()
   }
 }

@@ -1,7 +1,5 @@
 import ./game { all_pairings }
 import ./helpers { cell, game_after, snipped, usual, with_diamond }
-import ./score { Kind, kind_of }
-import ./sheet { area }
 import ./wedge { all_cells }
 
 // Returns a new session. With these defaults, the paper comes with e8, a3 and d6 snipped.
@@ -272,55 +270,12 @@ test "a hint still works once it's too late to patch" {
 
 // --- The help ---
 
-test "the help gives each size of hole the kind and points that it really gets" {
+// What it says is tested in help.tests.
+test "the help for the sheets in play is printed at the start, and when it's asked for" {
   pairing = each(all_pairings())
-  rows = help(pairing).lines().filter(line => line.starts_with("  ") and line.contains(" size "))
-  expect rows.size == Kind.all.size
-  var next = 1
-  for row in rows {
-    [name, _, sizes, yours, _, theirs, _] = row.words().list() else panic("a row has seven words")
-    (from, to) = sizes.trim_suffix("+").cut('-')
-    expect from.to_int() == next
-    last = to?.to_int() else area
-    for size in next..=last {
-      expect kind_of(size).name == name
-      expect yours.to_int() == kind_of(size).points(pairing.human)
-      expect theirs.to_int() == kind_of(size).points(pairing.computer)
-    }
-
-    next = last + 1
-  }
-
-  expect next == area + 1
-}
-
-test "the help describes the sheets in play, at the start and when it's asked for" {
-  var session = dealt(pairing: Pairing { human: :diamond, computer: :left })
-  folds = """
-                              Yours                     Computer's
-      fold                    diamond                   left
-      creases                 left edge, bottom edge    left edge, slope
-      rim                     slope                     bottom edge
-      pinhole  size 1-2       4 points                  2 points
-      petal    size 3-5       8 points                  5 points
-      window   size 6-9       16 points                 13 points
-      gash     size 10+       3 points                  3 points
-    """
-  expect session.open().contains(folds) and session.respond("help").contains(folds)
-}
-
-test "the help explains the patch" {
-  expect help(usual)
-    .contains(each("Once a game, you may patch", "\n  patch c5 ", "\n  try patch c5 "))
-}
-
-test "the help warns of the patch's limit, at the start and when it's asked for" {
-  var session = dealt(first: each(Player.all))
-  warning = """
-    You may patch only while the computer has a snip left. So if it goes first,
-    your last turn is too late for a patch.
-    """
-  expect session.open().contains(warning) and session.respond("help").contains(warning)
+  var session = dealt(pairing: pairing, first: each(Player.all))
+  expect session.open().starts_with(help.text(pairing))
+  expect session.respond("help") == "{help.text(pairing)}\n\nYour snip? (7 left)"
 }
 
 // --- The end of a game ---
