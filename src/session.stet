@@ -1,4 +1,5 @@
 // A game as a conversation: it takes the lines that the player types, and returns what to print.
+// It decides what happens on each line, and leaves the wording to view.stet and help.stet.
 import random
 import ./command { parse }
 import ./computer { Level, is_best_snip }
@@ -73,8 +74,7 @@ pub fn Session.open(edit self) -> Text {
 
   claim @has_quit == old @has_quit and @game.is_patch_used == old @game.is_patch_used
 
-  dealt = @game.wedge.snipped.map(cell => cell.name()).join(", ")
-  "{help.text(@game.pairing)}\n\nThe paper comes with {dealt} already snipped.\n{@play_on()}"
+  "{help.text(@game.pairing)}\n\n{view.deal(@game.wedge)}\n{@play_on()}"
 }
 
 pub fn Session.respond(edit self, line: Str) -> Text {
@@ -90,8 +90,7 @@ pub fn Session.respond(edit self, line: Str) -> Text {
     else => identical(self, old self)
   }
 
-  command = parse(line)
-    else return @ask("That isn't a cell of the wedge or a command. Type a cell, like c5, or help.")
+  command = parse(line) else return @ask(view.not_understood)
 
   match command {
     :snip(cell) => @snip(cell)
@@ -107,41 +106,38 @@ pub fn Session.respond(edit self, line: Str) -> Text {
 
 pub fn Session.quit(edit self) -> Text {
   @has_quit = true
-  "You put the scissors down. The game is left unfinished."
+  view.farewell
 }
 
-fn Session.ask(self, message: Str) -> Text {
-  "{message}\n\nYour snip? ({@game.snips_left(:human)} left)"
-}
+fn Session.ask(self, message: Str) -> Text { "{message}\n\n{view.prompt(@game)}" }
 
 fn Session.snip(edit self, cell: Cell) -> Text {
   claim if old @game.to_move == :human { @game.to_move == :human or @game.is_over() }
   claim if old @game.to_move == :human { snip_is_answered(old self, cell, self) }
 
-  before = @game.wedge
+  before = @game
   @game.snip(cell) catch reason { return @ask(view.snip_refusal(cell, reason)) }
-  "You snip {cell.name()}.\n{view.snip_effects(@game.pairing, before, @game.wedge)}\n{@play_on()}"
+  "{view.snip_report(cell, before, @game)}\n{@play_on()}"
 }
 
 fn Session.preview_snip(self, cell: Cell) -> Text {
   var trial = copy @game
   trial.snip(cell) catch reason { return view.snip_refusal(cell, reason) }
-  "If you snip {cell.name()}:\n{view.snip_effects(@game.pairing, @game.wedge, trial.wedge)}"
+  view.snip_preview(cell, @game, trial)
 }
 
 fn Session.patch(edit self, cell: Cell) -> Text {
   claim patch_is_answered(old self, cell, self)
 
-  before = @game.wedge
+  before = @game
   @game.patch(cell) catch reason { return @ask(view.patch_refusal(cell, reason)) }
-  changes = view.patch_effects(@game.pairing, before, @game.wedge)
-  @ask("You patch {cell.name()}.\n{changes}\n\n{view.board(@game)}")
+  @ask("{view.patch_report(cell, before, @game)}\n\n{view.board(@game)}")
 }
 
 fn Session.preview_patch(self, cell: Cell) -> Text {
   var trial = copy @game
   trial.patch(cell) catch reason { return view.patch_refusal(cell, reason) }
-  "If you patch {cell.name()}:\n{view.patch_effects(@game.pairing, @game.wedge, trial.wedge)}"
+  view.patch_preview(cell, @game, trial)
 }
 
 fn Session.suggestion(self) -> Cell? {
@@ -156,8 +152,8 @@ fn Session.suggestion(self) -> Cell? {
 }
 
 fn Session.hint(self) -> Text {
-  cell = @suggestion() else return "The game is over."
-  "{cell.name()} looks good. {@preview_snip(cell)}"
+  cell = @suggestion() else return view.game_over
+  "{view.hint(cell)} {@preview_snip(cell)}"
 }
 
 // Lets the computer snip if it's its turn, and then asks for the next snip or ends the game.
@@ -170,10 +166,9 @@ fn Session.play_on(edit self) -> Text {
 
   var report = ""
   if @game.to_move is :computer and computer.choose(@game, @level, edit @rng) is some(cell) {
-    before = @game.wedge
+    before = @game
     @game.snip(cell) catch _ { panic("the computer only chooses snips that are allowed") }
-    report =
-      "The computer snips {cell.name()}.\n{view.snip_effects(@game.pairing, before, @game.wedge)}\n"
+    report = "{view.snip_report(cell, before, @game)}\n"
   }
 
   "{report}\n{if @game.is_over() { view.ending(@game) } else { @ask(view.board(@game)) }}"

@@ -1,9 +1,11 @@
-// Draws the game as lines of text.
+// Draws the game as lines of text, and words what it says to the player.
 import ./game { Game, Pairing, PatchRefusal, Player, SnipRefusal }
 import ./regions { Hole, find_holes }
 import ./score { Kind, kind_of }
 import ./sheet { Fill, Sheet, width }
 import ./wedge { Cell, Wedge, column_letter, side }
+
+// --- Pictures and tables ---
 
 // A character is about twice as tall as it's wide, so each square takes two.
 pub fn large_picture(sheet: Sheet) -> List<Text> {
@@ -139,6 +141,25 @@ pub fn ending(game: Game) -> Text {
   "The scissors are down, and the sheets unfold.\n\n{snowflakes.join("\n")}\n\n{verdict}"
 }
 
+// --- Short messages ---
+
+pub const not_understood =
+  "That isn't a cell of the wedge or a command. Type a cell, like c5, or help."
+
+pub const game_over = "The game is over."
+pub const farewell = "You put the scissors down. The game is left unfinished."
+
+pub fn deal(wedge: Wedge) -> Text {
+  names = wedge.snipped.map(cell => cell.name())
+  "The paper comes with {names.join(", ")} already snipped."
+}
+
+pub fn prompt(game: Game) -> Text { "Your snip? ({game.snips_left(:human)} left)" }
+
+pub fn hint(cell: Cell) -> Text { "{cell.name()} looks good." }
+
+// --- Snips and patches ---
+
 // Counts the holes by kind, as in "8 pinholes, 8 petals and 4 windows".
 fn listed(holes: [Hole]) -> Text {
   kinds = Kind.all.filter(kind => count_kind(holes, kind) > 0)
@@ -180,20 +201,37 @@ pub fn patch_effects(pairing: Pairing, before: Wedge, after: Wedge) -> Text {
   lines.join("\n")
 }
 
+pub fn snip_report(cell: Cell, before: Game, after: Game) -> Text {
+  who_snips = if before.to_move is :human { "You snip" } else { "The computer snips" }
+  "{who_snips} {cell.name()}.\n{snip_effects(before.pairing, before.wedge, after.wedge)}"
+}
+
+pub fn patch_report(cell: Cell, before: Game, after: Game) -> Text {
+  "You patch {cell.name()}.\n{patch_effects(before.pairing, before.wedge, after.wedge)}"
+}
+
+pub fn snip_preview(cell: Cell, before: Game, after: Game) -> Text {
+  "If you snip {cell.name()}:\n{snip_effects(before.pairing, before.wedge, after.wedge)}"
+}
+
+pub fn patch_preview(cell: Cell, before: Game, after: Game) -> Text {
+  "If you patch {cell.name()}:\n{patch_effects(before.pairing, before.wedge, after.wedge)}"
+}
+
 pub fn snip_refusal(cell: Cell, reason: SnipRefusal) -> Text {
   match reason {
     :already_gone => "{cell.name()} is already gone."
     :breaks(:human) => "Snipping {cell.name()} would break your snowflake apart."
     :breaks(:computer) => "Snipping {cell.name()} would break the computer's snowflake apart."
     :breaks_both => "Snipping {cell.name()} would break both snowflakes apart."
-    :game_over => "The game is over."
+    :game_over => game_over
   }
 }
 
 pub fn patch_refusal(cell: Cell, reason: PatchRefusal) -> Text {
   match reason {
     :already_used => "You've already used your patch."
-    :game_over => "The game is over."
+    :game_over => game_over
     :too_late => "It's too late to patch, as the computer has no snips left."
     :still_there => "{cell.name()} is still there."
     :loose => "Patching {cell.name()} would leave a loose piece, as there's no paper beside it."
