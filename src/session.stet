@@ -28,6 +28,16 @@ pub type Session { game: Game, level: Level, rng: random.Rng, has_quit: Bool = f
     if old @game.is_patch_used { @game.is_patch_used }
   }
 
+// Play has gone on to the player's turn, or to the end of the game. If it was the player's turn
+// already, nothing has changed.
+spec fn has_played_on(before: Session, after: Session) -> Bool {
+  game = before.game
+  (after.game.to_move == :human or after.game.is_over()) and match game.to_move {
+    :human => identical(after, before)
+    :computer => computer_has_played(game.wedge, game.turns_left, after.level, after.game)
+  }
+}
+
 // The player named this cell. An allowed snip takes just that cell, and then the computer has its
 // turn. A refused one changes nothing.
 spec fn snip_is_answered(before: Session, cell: Cell, after: Session) -> Bool {
@@ -66,12 +76,7 @@ pub fn Session.is_finished(self) -> Bool { @has_quit or @game.is_over() }
 
 // Explains the game, and goes as far as the player's first turn.
 pub fn Session.open(edit self) -> Text {
-  claim @game.to_move == :human or @game.is_over()
-  claim match old @game.to_move {
-    :human => identical(self, old self)
-    :computer => computer_has_played(old @game.wedge, old @game.turns_left, @level, @game)
-  }
-
+  claim has_played_on(old self, self)
   claim @has_quit == old @has_quit and @game.is_patch_used == old @game.is_patch_used
 
   "{help.text(@game.pairing)}\n\n{view.deal(@game.wedge)}\n{@play_on()}"
@@ -158,11 +163,7 @@ fn Session.hint(self) -> Text {
 
 // Lets the computer snip if it's its turn, and then asks for the next snip or ends the game.
 fn Session.play_on(edit self) -> Text {
-  claim @game.to_move == :human or @game.is_over()
-  claim match old @game.to_move {
-    :human => identical(self, old self)
-    :computer => computer_has_played(old @game.wedge, old @game.turns_left, @level, @game)
-  }
+  claim has_played_on(old self, self)
 
   var report = ""
   if @game.to_move is :computer and computer.choose(@game, @level, edit @rng) is some(cell) {
