@@ -1,5 +1,5 @@
 // Counts how often each pairing is picked, by the first seeds.
-fn picks(human: Wish?, computer: Wish?, seeds: u32) -> Map<Text, Int> {
+fn pairing_counts(human: Wish?, computer: Wish?, seeds: u32) -> Map<Text, Int> {
   var counts = Map<Text, Int>()
   for seed in 0..seeds {
     pairing = choose_pairing(human, computer, u32(seed)) else panic("any has a fold to pick")
@@ -24,8 +24,8 @@ test "any picks evenly among the folds that the other sheet doesn't have, after 
     ),
   )
   (human, computer) = (Wish.from_name(yours), Wish.from_name(theirs))
-  expect picks(human, computer, 100).keys().sorted().join(" ") == expected
+  expect pairing_counts(human, computer, 100).keys().sorted().join(" ") == expected
 
-  counts = picks(human, computer, 6000)
+  counts = pairing_counts(human, computer, 6000)
   for _, count in counts { expect (count - 6000 / counts.size).abs() < 120 }
 }

@@ -1,5 +1,5 @@
 import ./game { all_pairings }
-import ./helpers { cell, game_after, usual }
+import ./helpers { cell, game_after, play_at_random, usual }
 
 // Plays out every line on the real game, and returns the lead of the player to move.
 fn plain_forecast(game: Game, depth: Int) -> Int {
@@ -20,9 +20,7 @@ test "the computer's snip is the best that a plain search finds" {
   (level, turns_left) = each((Level.easy, 9), (Level.normal, 9), (Level.normal, 1), (Level.hard, 3))
   var rng = random.new(each(0..3))
   var game = Game.deal(edit rng, each(all_pairings()), each(Player.all))
-  while game.turns_left > turns_left {
-    game.snip(rng.choice(game.allowed_snips()) else panic("stuck"))
-  }
+  play_at_random(edit game, edit rng, turns_left)
 
   depth = min(level.depth, turns_left)
   best = plain_forecast(game, depth)
@@ -37,7 +35,8 @@ test "the levels look 1, 2 and 4 snips ahead" {
   expect choose(game_after("a7 b5 c7 f8 b3 c3 b4"), level, edit rng) == cell(best)
 }
 
-fn picks(names: Str, level: Level) -> List<Text> {
+// Lists the different snips that the computer chooses in this position, over many tries.
+fn chosen_snips(names: Str, level: Level) -> List<Text> {
   var rng = random.new(0), found = Set<Text>()
   game = game_after(names)
   for _ in 0..30 {
@@ -50,10 +49,12 @@ fn picks(names: Str, level: Level) -> List<Text> {
 // Here six snips leave it 8 behind after the best reply. Until then e8 leads by 4, and the rest
 // by 0.
 test "of snips that end up equally good, the computer takes the one that gains most at once" {
-  expect picks("d5 b4 a8 e7 d4 b2 b5 b7 c7", :normal).join(" ") == "e8"
+  expect chosen_snips("d5 b4 a8 e7 d4 b2 b5 b7 c7", :normal).join(" ") == "e8"
 }
 
-test "chance settles the ties that remain" { expect picks("", :easy).join(" ") == "b8 c8 d8 e8 f8" }
+test "chance settles the ties that remain" {
+  expect chosen_snips("", :easy).join(" ") == "b8 c8 d8 e8 f8"
+}
 
 test "the computer has no snip once the game is over" {
   var rng = random.new(0)

@@ -1,10 +1,12 @@
-import ./helpers { are_beside, cell, game_after, snipped, usual }
+import ./helpers {
+  are_beside, cell, edge_cells, game_after, play_at_random, snipped, snipped_except, usual,
+}
 
 test "a snip is refused with its reason" {
   expect game_after("c5 c5") fails :already_gone
   expect game_after("a2") fails :breaks_both
-  expect game_after("a1 a2 a3 a4 a5 a6 a7 a8") fails :breaks(:human)
-  expect game_after("a8 b8 c8 d8 e8 f8 h8 g8") fails :breaks(:computer)
+  expect game_after(edge_cells(:left)) fails :breaks(:human)
+  expect game_after(edge_cells(:bottom)) fails :breaks(:computer)
 }
 
 test "the game ends after seven snips each" {
@@ -17,8 +19,7 @@ test "the game ends after seven snips each" {
 }
 
 test "the game ends early if every cell that's left holds a sheet together" {
-  kept = snipped("a8 a7 b7 b6 c6 c5 d5 d4").snipped
-  wedge = Wedge { snipped: all_cells().filter(cell => not kept.has(cell)) }
+  wedge = snipped_except("a8 a7 b7 b6 c6 c5 d5 d4")
   var game = Game { pairing: usual, wedge, to_move: :human, turns_left: 2 }
   expect game.is_over()
   expect game.patch(cell("b8")) fails :game_over
@@ -37,11 +38,11 @@ test "the higher score leads" {
 test "the lead and the refusals change sides with the folds" {
   swapped = Pairing { human: :bottom, computer: :left }
   expect game_after("c8", swapped).leader() == :computer
-  expect game_after("a1 a2 a3 a4 a5 a6 a7 a8", swapped) fails :breaks(:computer)
+  expect game_after(edge_cells(:left), swapped) fails :breaks(:computer)
 }
 
 test "the last cell of the slope holds any sheet but the diamond" {
-  slope = "a1 b2 c3 d4 e5 f6 g7 h8"
+  slope = edge_cells(:slope)
   expect game_after(slope, Pairing { human: :diamond, computer: :left }) fails :breaks(:computer)
   expect game_after(slope, Pairing { human: :bottom, computer: :diamond }) fails :breaks(:human)
   expect game_after(slope, Pairing { human: :bottom, computer: :left }) fails :breaks_both
@@ -78,9 +79,7 @@ test "a patch with no paper beside it is refused, even if a corner touches" {
 
 test "just the gone cells with paper beside them can be patched" (seed: u32, pairing: Pairing) {
   var rng = random.new(seed), game = Game.deal(edit rng, pairing, :human)
-  while game.turns_left > 2 {
-    game.snip(rng.choice(game.allowed_snips()) else panic("stuck"))
-  }
+  play_at_random(edit game, edit rng, turns_left: 2)
 
   paper = all_cells().filter(cell => not game.wedge.is_snipped(cell))
   for cell in all_cells() {

@@ -1,5 +1,6 @@
 // These tests run the real main on a simulated machine.
 import server/scenarios { run_command }
+import ./helpers { expect_within_80_columns }
 
 const farewell = "(7 left)\nYou put the scissors down. The game is left unfinished.\n"
 
@@ -75,7 +76,7 @@ test "the options choose the folds, and one that's left out gives way" with scen
   scenarios.run(main, autostart: false, () => {
     printed = run_command("--seed 4294967295 {options}").stdout
     expect printed.starts_with("ONE WEDGE, TWO SNOWFLAKES (seed 4294967295, normal, {folds})\n")
-    expect printed.lines().all(line => line.char_count() <= 80)
+    expect_within_80_columns(printed)
   })
 }
 
@@ -101,7 +102,7 @@ test "both kinds of help mention the options for folds, within 80 columns" with 
     result = run_command(options)
     expect result.exit_code == 0 and result.stderr == ""
     expect result.stdout.contains("--fold NAME") and result.stdout.contains("--computer-fold NAME")
-    expect result.stdout.lines().all(line => line.char_count() <= 80)
+    expect_within_80_columns(result.stdout)
   })
 }
 

@@ -1,4 +1,4 @@
-import ./helpers { snipped }
+import ./helpers { edge_cells, snipped }
 import ./sheet { Fill, Fold, unfold }
 
 fn holds(names: Str, fold: Fold) -> Bool { is_one_piece(unfold(snipped(names), fold)) }
@@ -12,13 +12,12 @@ test "paper that touches only at a corner falls off" {
 }
 
 test "a sheet falls apart when one of its own creases is cut away" {
-  left_edge = "a1 a2 a3 a4 a5 a6 a7 a8"
-  bottom_edge = "a8 b8 c8 d8 e8 f8 g8 h8"
+  (left_edge, bottom_edge, slope) = (edge_cells(:left), edge_cells(:bottom), edge_cells(:slope))
   expect not holds(left_edge, :left) and holds(left_edge, :bottom)
   expect holds(bottom_edge, :left) and not holds(bottom_edge, :bottom)
-  expect not holds("a1 b2 c3 d4 e5 f6 g7 h8", each(Fold.left, Fold.bottom))
+  expect not holds(slope, each(Fold.left, Fold.bottom))
   expect not holds(left_edge, :diamond) and not holds(bottom_edge, :diamond)
-  expect holds("a1 b2 c3 d4 e5 f6 g7 h8", :diamond)
+  expect holds(slope, :diamond)
 }
 
 test "no paper at all isn't a piece" {

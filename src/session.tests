@@ -1,5 +1,5 @@
 import ./game { all_pairings }
-import ./helpers { cell, game_after, snipped, usual, with_diamond }
+import ./helpers { cell, expect_within_80_columns, game_after, snipped_except, usual, with_diamond }
 import ./wedge { all_cells }
 
 // Returns a new session. With these defaults, the paper comes with e8, a3 and d6 snipped.
@@ -99,7 +99,7 @@ test "a snip that joins three kinds of hole is reported within 80 columns" {
   var session = dealt(seed: 20, first: :computer).after_typing("b6 h8 g8 b4 a8")
   reply = session.respond(each("try c6", "c6"))
   expect reply.contains("4 gashes of size 17, from 8 pinholes, 8 petals and 4 windows\n")
-  for line in reply.lines() { expect line.char_count() <= 80 }
+  expect_within_80_columns(reply)
 }
 
 test "the computer can go first" {
@@ -294,7 +294,7 @@ test "a whole game has seven snips each, and fits in 80 columns" (
 
   expect transcript.count("You snip ") == 7 and transcript.count("The computer snips ") == 7
   expect transcript.ends_with(view.ending(session.game))
-  expect transcript.lines().all(line => line.char_count() <= 80)
+  expect_within_80_columns(transcript)
 }
 
 test "an unused patch isn't offered after the last snip" {
@@ -309,8 +309,7 @@ test "a game that runs out of snips ends early, and unfolds" (
   first: Player,
   level: Level,
 ) {
-  kept = snipped("a8 a7 b8 b7 b6 c7 c6 c5 d6 d5 d4 e5").snipped
-  wedge = Wedge { snipped: all_cells().filter(cell => not kept.has(cell)) }
+  wedge = snipped_except("a8 a7 b8 b7 b6 c7 c6 c5 d6 d5 d4 e5")
   game = Game.start(usual, wedge, first) else panic("this wedge is whole, and its own mirror image")
   var session = resumed(game, level, seed), rng = random.new(seed)
   var reply = session.open()

@@ -1,6 +1,6 @@
 import random
 import ./game { all_pairings }
-import ./helpers { snipped }
+import ./helpers { edge_cells, snipped }
 import ./regions { is_one_piece }
 import ./score { score }
 import ./sheet { unfold }
@@ -34,7 +34,5 @@ test "a sketch agrees with unfolding, as a wedge is cut away without breaking" (
 }
 
 test "a sketch agrees with unfolding when a whole crease is gone" {
-  expect_same_as_unfolding(
-    snipped(each("a1 a2 a3 a4 a5 a6 a7 a8", "a8 b8 c8 d8 e8 f8 g8 h8", "a1 b2 c3 d4 e5 f6 g7 h8"))
-  )
+  expect_same_as_unfolding(snipped(edge_cells(each(Edge.all))))
 }

@@ -1,5 +1,7 @@
 import random
-import ./helpers { are_beside, cell, game_after, snipped, usual, with_diamond }
+import ./helpers {
+  are_beside, cell, expect_within_80_columns, game_after, snipped, usual, with_diamond,
+}
 import ./sheet { unfold }
 import ./sketch { Sketch }
 import ./wedge { all_cells }
@@ -55,9 +57,7 @@ test "a snip's effects fit in 80 columns, whatever holes it joins" (seed: u32, p
     var wedge = Wedge {}
     while rng.choice(branches(wedge, last)) is some(cell) {
       wedge = wedge.without(cell)
-      for line in snip_effects(pairing, wedge, wedge.without(last)).lines() {
-        expect line.char_count() <= 80
-      }
+      expect_within_80_columns(snip_effects(pairing, wedge, wedge.without(last)))
     }
   }
 }
