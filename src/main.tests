@@ -106,6 +106,8 @@ test "both kinds of help mention the options for folds, within 80 columns" with 
   })
 }
 
+// test/any.sh checks this rule on whole games and many more seeds, but only runs with --scripts.
+// This test runs after each edit, and also covers --computer-fold any alone, a hint and the help.
 test "naming the folds that any picked plays the same game" with scenarios {
   options = each("--fold any", "--computer-fold any", "--fold any --computer-fold any")
   seed = each(0..4)

@@ -1,5 +1,8 @@
 #!/bin/sh
 # For seeds 0 to 99, naming the folds that `any` picked plays the same whole game.
+#
+# A test in src/main.tests checks the same rule, but only on the first turns of four seeds, so that
+# it's quick enough to run after each edit. The built program is fast enough for many whole games.
 set -eu
 
 # Every cell is named three times over, as a refused one may be allowed later.

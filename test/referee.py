@@ -47,7 +47,7 @@ def regions(squares):
 
 
 @cache
-def refusal(folds, gone, cell):
+def snip_refusal(folds, gone, cell):
     """Returns None if the snip is allowed."""
     if cell in gone:
         return f"{cell} is already gone."
@@ -98,7 +98,7 @@ def listed(holes, fold):
     return text.replace(" and ", ", ", text.count(" and ") - 1)
 
 
-def effects(folds, gone, cell):
+def snip_effects(folds, gone, cell):
     text = ""
     for owner, fold in zip(OWNERS, folds):
         had, has = regions(unfold(gone, fold)), regions(unfold(gone | {cell}, fold))
@@ -137,7 +137,7 @@ def beside(columns, width):
 
 
 def board(folds, gone):
-    mark = lambda cell: "." if cell in gone else "+" if refusal(folds, gone, cell) else "#"
+    mark = lambda cell: "." if cell in gone else "+" if snip_refusal(folds, gone, cell) else "#"
     rows = [f"{n}  " + " ".join(mark(cell) for cell in CELLS if cell[1] == n) for n in "12345678"]
     wedge = ["The wedge", *rows, "   a b c d e f g h"]
     return beside([wedge, *snowflakes(folds, gone, small_picture)], 26)
@@ -168,21 +168,17 @@ class Game:
         return f"\nYour snip? ({(self.turns_left + 1) // 2} left)\n"
 
     def snip(self, who, cell):
-        assert not refusal(self.folds, self.gone, cell), (self.gone, cell)
-        report = f"{who} {cell}.\n{effects(self.folds, self.gone, cell)}"
+        assert not snip_refusal(self.folds, self.gone, cell), (self.gone, cell)
+        report = f"{who} {cell}.\n{snip_effects(self.folds, self.gone, cell)}"
         self.gone |= {cell}
         self.turns_left -= 1
         return report
 
-    def patch(self, cell, is_trial):
-        if reason := patch_refusal(self.gone, self.has_patch, self.computer_snips, cell):
-            return f"{reason}\n{self.prompt()}"
-        changes = patch_effects(self.folds, self.gone, cell)
-        if is_trial:
-            return f"If you patch {cell}:\n{changes}{self.prompt()}"
+    def patch(self, cell):
+        report = f"You patch {cell}.\n{patch_effects(self.folds, self.gone, cell)}"
         self.gone, self.has_patch = self.gone - {cell}, False
         assert all(len(regions(unfold(set(CELLS) - self.gone, fold))) == 1 for fold in self.folds)
-        return f"You patch {cell}.\n{changes}{self.position()}"
+        return report
 
     def computers_turn(self, reply):
         if self.turns_left == 0:
@@ -195,21 +191,37 @@ class Game:
             return "\n" + ending(self.folds, self.gone)
         return "\n" + board(self.folds, self.gone) + self.prompt()
 
-    def respond(self, line, reply):
-        if line == "show":
-            return board(self.folds, self.gone) + self.prompt()
-        if line == "hint":
-            cell = reply.split()[0]
-            assert not refusal(self.folds, self.gone, cell), reply
-            return f"{cell} looks good. " + self.respond(f"try {cell}", reply)
-        if "patch" in line:
-            return self.patch(line.split()[-1], line.startswith("try "))
-        cell = line.removeprefix("try ")
-        if reason := refusal(self.folds, self.gone, cell):
+    def answer_snip(self, cell, is_preview, reply):
+        if reason := snip_refusal(self.folds, self.gone, cell):
             return f"{reason}\n{self.prompt()}"
-        if line.startswith("try "):
-            return f"If you snip {cell}:\n{effects(self.folds, self.gone, cell)}{self.prompt()}"
+        if is_preview:
+            effects = snip_effects(self.folds, self.gone, cell)
+            return f"If you snip {cell}:\n{effects}{self.prompt()}"
         return self.snip("You snip", cell) + self.computers_turn(reply) + self.position()
+
+    def answer_patch(self, cell, is_preview):
+        if reason := patch_refusal(self.gone, self.has_patch, self.computer_snips, cell):
+            return f"{reason}\n{self.prompt()}"
+        if is_preview:
+            effects = patch_effects(self.folds, self.gone, cell)
+            return f"If you patch {cell}:\n{effects}{self.prompt()}"
+        return self.patch(cell) + self.position()
+
+    def respond(self, line, reply):
+        """The program's reply is only read for the cell that the computer or a hint chose."""
+        is_preview = line.startswith("try ")
+        match line.removeprefix("try ").split():
+            case ["show"]:
+                return board(self.folds, self.gone) + self.prompt()
+            case ["hint"]:
+                cell = reply.split()[0]
+                assert not snip_refusal(self.folds, self.gone, cell), reply
+                return f"{cell} looks good. " + self.respond(f"try {cell}", reply)
+            case ["patch", cell]:
+                return self.answer_patch(cell, is_preview)
+            case [cell]:
+                return self.answer_snip(cell, is_preview, reply)
+        raise ValueError(f"the referee has no answer to {line!r}")
 
 
 def read_reply(program):
