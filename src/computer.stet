@@ -106,8 +106,13 @@ fn forecast(
   best else sketch.lead(pairing, player)  // With nothing left to snip, the game ends here.
 }
 
-// Rates a snip by where it leads, and then by what it earns at once.
-fn rating(game: Game, cell: Cell, level: Level) -> (Int, Int) {
+// A snip is rated by the lead that it makes sure of, as far as the level looks, and then by the
+// lead right after it. Ratings compare in the order of these fields.
+data Rating { secured_lead: Int, immediate_lead: Int }
+
+Rating is Ordered
+
+fn rating(game: Game, cell: Cell, level: Level) -> Rating {
   proved require game.turns_left > 0
   claim every lead: Int {
     can_secure(
@@ -116,7 +121,7 @@ fn rating(game: Game, cell: Cell, level: Level) -> (Int, Int) {
       game.to_move.rival(),
       min(level.depth, game.turns_left) - 1,
       lead,
-    ) == (lead <= -result.0)
+    ) == (lead <= -result.secured_lead)
   }
 
   after = Sketch.of(game.wedge).without(bit(cell))
@@ -138,7 +143,7 @@ fn rating(game: Game, cell: Cell, level: Level) -> (Int, Int) {
     leads_are_limited(game.pairing, after, game.to_move.rival(), replies, lead)
   }
 
-  (-rival_lead, after.lead(game.pairing, game.to_move))
+  Rating { secured_lead: -rival_lead, immediate_lead: after.lead(game.pairing, game.to_move) }
 }
 
 // Returns the best snip for the player to move, or none if the game is over. Chance settles ties.
@@ -158,10 +163,13 @@ pub fn choose(game: Game, level: Level, edit rng: random.Rng) -> Cell? {
   var allowed = game.allowed_snips()
   rng.shuffle(edit allowed)
   best = try allowed.max_by(cell => rating(game, cell, level))
-  prove every cell in allowed { rating(game, cell, level).0 <= rating(game, best, level).0 }
+  prove every cell in allowed {
+    rating(game, cell, level).secured_lead <= rating(game, best, level).secured_lead
+  }
+
   prove every cell: Cell {
     if can_snip(game.pairing, game.wedge, cell) {
-      rating(game, cell, level).0 <= rating(game, best, level).0
+      rating(game, cell, level).secured_lead <= rating(game, best, level).secured_lead
     }
   }
 

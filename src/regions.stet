@@ -67,7 +67,8 @@ spec fn is_settled_at(sheet: Sheet, labels: Labels, a: Square) -> Bool {
   }
 }
 
-// Labels each square with the first square of its region, which is a piece of paper or a hole.
+// Labels each square with the first square of its region. A region is a piece of paper, a hole, or
+// one of the diamond's blank corners.
 fn label_regions(sheet: Sheet) -> Labels {
   claim are_sound(sheet, result)
   claim every a in 0..area {
@@ -163,7 +164,7 @@ pub fn find_holes(sheet: Sheet) -> List<Hole> {
         sheet.fills[labels[square]] == sheet.fills[square]
       }
     } by {
-      walk_keeps_kind(sheet, labels[square], square, steps.count)
+      walk_keeps_fill(sheet, labels[square], square, steps.count)
     }
   }
 

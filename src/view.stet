@@ -7,6 +7,11 @@ import ./wedge { Cell, Wedge, column_letter, side }
 
 // --- Pictures and tables ---
 
+// How many characters wide a column is, in each layout.
+const folds_column_width = 26
+const board_column_width = 26
+const ending_column_width = 40
+
 // A character is about twice as tall as it's wide, so each square takes two.
 pub fn large_picture(sheet: Sheet) -> List<Text> {
   var lines = List<Text>()
@@ -99,6 +104,10 @@ fn beside(left: [Text], right: [Text], column: Int) -> List<Text> {
   })
 }
 
+fn both_snowflakes(game: Game, picture: fn(Sheet) -> List<Text>, column_width: Int) -> List<Text> {
+  beside(snowflake(game, :human, picture), snowflake(game, :computer, picture), column_width)
+}
+
 fn fold_facts(pairing: Pairing, player: Player) -> List<Text> {
   fold = player.fold(pairing)
   facts: List<Text> = [
@@ -114,22 +123,20 @@ fn fold_facts(pairing: Pairing, player: Player) -> List<Text> {
 pub fn folds(pairing: Pairing) -> Text {
   labels: List<Text> = ["", "  fold", "  creases", "  rim"]
   kinds = Kind.all.map(kind => "  {kind.name.pad_end(8)} size {kind.sizes}")
-  sheets = beside(fold_facts(pairing, :human), fold_facts(pairing, :computer), 26)
-  beside(labels + kinds, sheets, 26).join("\n")
+  sheets = beside(fold_facts(pairing, :human), fold_facts(pairing, :computer), folds_column_width)
+  beside(labels + kinds, sheets, folds_column_width).join("\n")
 }
 
 // Shows the wedge beside both snowflakes as they would open now.
 pub fn board(game: Game) -> Text {
   heading: List<Text> = ["The wedge"]
-  snowflakes =
-    beside(snowflake(game, :human, small_picture), snowflake(game, :computer, small_picture), 26)
-  beside(heading + wedge_picture(game), snowflakes, 26).join("\n")
+  snowflakes = both_snowflakes(game, small_picture, board_column_width)
+  beside(heading + wedge_picture(game), snowflakes, board_column_width).join("\n")
 }
 
 // Shows both snowflakes at full size, and says who won.
 pub fn ending(game: Game) -> Text {
-  snowflakes =
-    beside(snowflake(game, :human, large_picture), snowflake(game, :computer, large_picture), 40)
+  snowflakes = both_snowflakes(game, large_picture, ending_column_width)
   yours = Player.human.score(game.pairing, game.wedge)
   theirs = Player.computer.score(game.pairing, game.wedge)
   verdict = match game.leader() {

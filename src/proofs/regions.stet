@@ -119,7 +119,7 @@ proof fn settled_labels_are_exact(sheet: Sheet, labels: Labels) {
   }
 }
 
-proof fn walk_keeps_kind(sheet: Sheet, from: Square, to: Square, steps: Int) {
+proof fn walk_keeps_fill(sheet: Sheet, from: Square, to: Square, steps: Int) {
   require is_within(sheet, from, to, steps)
   claim sheet.fills[from] == sheet.fills[to]
   decreases steps
@@ -130,7 +130,7 @@ proof fn walk_keeps_kind(sheet: Sheet, from: Square, to: Square, steps: Int) {
         sheet.fills[from] == sheet.fills[to]
       }
     } by {
-      walk_keeps_kind(sheet, from, last, steps - 1)
+      walk_keeps_fill(sheet, from, last, steps - 1)
     }
   }
 }
