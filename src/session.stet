@@ -8,60 +8,11 @@ import ./help
 import ./view
 import ./wedge { Cell, Wedge }
 
-// The computer's turn came on this wedge, and `after` is the game once it's done. It makes exactly
-// one allowed snip, a best one for its level, or none if the game is over.
-spec fn computer_has_played(wedge: Wedge, turns_left: Int, level: Level, after: Game) -> Bool {
-  if turns_left == 0 or every cell: Cell { not can_snip(after.pairing, wedge, cell) } {
-    return after.wedge == wedge and after.turns_left == turns_left
-  }
-
-  after.wedge.snipped.last() is some(cell)
-    and after.wedge.snipped == wedge.snipped + [cell]
-    and after.turns_left == turns_left - 1
-    and can_snip(after.pairing, wedge, cell)
-    and is_best_snip(cell, after.pairing, wedge, :computer, min(level.depth, turns_left))
-}
-
 pub type Session { game: Game, level: Level, rng: random.Rng, has_quit: Bool = false }
   claim every method { @level == old @level and @game.pairing == old @game.pairing }
   claim every method {
     if old @game.is_patch_used { @game.is_patch_used }
   }
-
-// Play has gone on to the player's turn, or to the end of the game. If it was the player's turn
-// already, nothing has changed.
-spec fn has_played_on(before: Session, after: Session) -> Bool {
-  game = before.game
-  (after.game.to_move == :human or after.game.is_over()) and match game.to_move {
-    :human => identical(after, before)
-    :computer => computer_has_played(game.wedge, game.turns_left, after.level, after.game)
-  }
-}
-
-// The player named this cell. An allowed snip takes just that cell, and then the computer has its
-// turn. A refused one changes nothing.
-spec fn snip_is_answered(before: Session, cell: Cell, after: Session) -> Bool {
-  game = before.game
-  if game.turns_left == 0 or not can_snip(game.pairing, game.wedge, cell) {
-    return identical(after, before)
-  }
-
-  after.has_quit == before.has_quit
-    and after.game.is_patch_used == game.is_patch_used
-    and computer_has_played(game.wedge.without(cell), game.turns_left - 1, before.level, after.game)
-}
-
-// The player asked to patch this cell. An allowed patch puts back just that cell, and the computer
-// gets no turn. A refused one changes nothing.
-spec fn patch_is_answered(before: Session, cell: Cell, after: Session) -> Bool {
-  if not before.game.can_patch(cell) { return identical(after, before) }
-
-  identical(after, Session { ..before, game: after.game })
-    and after.game.wedge == before.game.wedge.patched(cell)
-    and after.game.is_patch_used
-    and after.game.to_move == before.game.to_move
-    and after.game.turns_left == before.game.turns_left
-}
 
 pub fn Session.new(seed: u32, level: Level, pairing: Pairing, first: Player) -> Session {
   claim result.level == level and result.game.to_move == first and not result.has_quit
@@ -173,4 +124,55 @@ fn Session.play_on(edit self) -> Text {
   }
 
   "{report}\n{if @game.is_over() { view.ending(@game) } else { @ask(view.board(@game)) }}"
+}
+
+// --- The terms that the claims above use ---
+
+// The computer's turn came on this wedge, and `after` is the game once it's done. It makes exactly
+// one allowed snip, a best one for its level, or none if the game is over.
+spec fn computer_has_played(wedge: Wedge, turns_left: Int, level: Level, after: Game) -> Bool {
+  if turns_left == 0 or every cell: Cell { not can_snip(after.pairing, wedge, cell) } {
+    return after.wedge == wedge and after.turns_left == turns_left
+  }
+
+  after.wedge.snipped.last() is some(cell)
+    and after.wedge.snipped == wedge.snipped + [cell]
+    and after.turns_left == turns_left - 1
+    and can_snip(after.pairing, wedge, cell)
+    and is_best_snip(cell, after.pairing, wedge, :computer, min(level.depth, turns_left))
+}
+
+// Play has gone on to the player's turn, or to the end of the game. If it was the player's turn
+// already, nothing has changed.
+spec fn has_played_on(before: Session, after: Session) -> Bool {
+  game = before.game
+  (after.game.to_move == :human or after.game.is_over()) and match game.to_move {
+    :human => identical(after, before)
+    :computer => computer_has_played(game.wedge, game.turns_left, after.level, after.game)
+  }
+}
+
+// The player named this cell. An allowed snip takes just that cell, and then the computer has its
+// turn. A refused one changes nothing.
+spec fn snip_is_answered(before: Session, cell: Cell, after: Session) -> Bool {
+  game = before.game
+  if game.turns_left == 0 or not can_snip(game.pairing, game.wedge, cell) {
+    return identical(after, before)
+  }
+
+  after.has_quit == before.has_quit
+    and after.game.is_patch_used == game.is_patch_used
+    and computer_has_played(game.wedge.without(cell), game.turns_left - 1, before.level, after.game)
+}
+
+// The player asked to patch this cell. An allowed patch puts back just that cell, and the computer
+// gets no turn. A refused one changes nothing.
+spec fn patch_is_answered(before: Session, cell: Cell, after: Session) -> Bool {
+  if not before.game.can_patch(cell) { return identical(after, before) }
+
+  identical(after, Session { ..before, game: after.game })
+    and after.game.wedge == before.game.wedge.patched(cell)
+    and after.game.is_patch_used
+    and after.game.to_move == before.game.to_move
+    and after.game.turns_left == before.game.turns_left
 }
