@@ -163,6 +163,8 @@ pub fn Game.allowed_snips(self) -> List<Cell> {
   all_cells().filter(cell => snip_refusal(@pairing, @wedge, cell) is none)
 }
 
+// A game also ends early if no snip is allowed, but no real game can. That takes 19 gone cells, and
+// at most 16 are gone before a snip. The 19 was found by listing positions, and isn't proved.
 pub fn Game.is_over(self) -> Bool {
   claim result == (@turns_left == 0 or every cell: Cell { not can_snip(@pairing, @wedge, cell) })
 

@@ -304,6 +304,7 @@ test "an unused patch isn't offered after the last snip" {
   expect reply.ends_with("\nThe computer wins, 127 to 115.")
 }
 
+// No dealt game gets here, as the comment on Game.is_over explains.
 test "a game that runs out of snips ends early, and unfolds" (
   seed: u32,
   first: Player,
