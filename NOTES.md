@@ -18,13 +18,10 @@ These hold in all six pairings of folds.
 ## Other rules
 - Squares are joined only along their sides. Paper that touches at a corner doesn't hold, and holes
   that touch at a corner are two holes.
-- A notch in a sheet's rim is a hole. A snip that would drop a piece is refused, so nothing falls.
+- A snip that would drop a piece is refused, so nothing falls.
 - On `left` and `bottom`, a cell on the slope is folded in half, so it opens into four squares, and
   any other opens into eight. On `diamond`, every cell opens into four, with a8 at the center.
 - The paper may be dealt as its own mirror image.
-- Equal scores are a draw.
-- Of the snips that end up equally good, the computer or a hint takes the one that gains most at
-  once, and then chance decides.
 - The same seed, options, snips and patch give the same game.
 - `any` is picked after the defaults are filled in, so `--fold any` alone never gives you `bottom`.
 - An unknown fold, or the same one for both, gets one line on standard error, and exits with 2.
