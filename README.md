@@ -62,7 +62,7 @@ The paper comes with three random snips, which leave the scores level. You and t
 take turns, for seven snips each. Nobody may make a snip that would break either snowflake apart. At
 the end the sheets unfold, and the higher score wins. Equal scores are a draw.
 
-| Type | What happens |
+| What you type | What happens |
 |-|-|
 | `c5` | You snip that cell. |
 | `try c5` | You see what that snip would do, without making it. |
